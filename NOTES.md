@@ -1,0 +1,16 @@
+# Notes
+
+## Open questions
+- **Does one yank excuse every later change of a version's digest?** SPEC.md says that a change is flagged "unless a yank of that exact version appears at an earlier log position", and the program follows that to the letter. So once a version has been yanked, even before it was first published, its digest can change any number of times with no finding. It would be safer if each yank excused only the next publication.
+- **Is going back to an old digest a change?** A digest is compared with that of the version's latest publication. So A, B, B has one finding, and A, B, A has two.
+- **Is a backport a regression?** Here it is: 1.9.1 is flagged if 2.0 is already out and isn't yanked.
+- **Are 1.0 and 1.0.0 the same version?** Here they are, and so are 1.00 and 1.0+build5, since the order can't tell them apart. So respelling a version doesn't hide a changed digest, and a yank of one spelling counts for all.
+
+## Rules that must always hold
+1. Any two versions can be compared, and the order never contradicts itself. Numbers compare as numbers, so 1.10 follows 1.9, and a pre-release comes before its release.
+2. Every log position is examined exactly once. No crash, retry, bad reply or second copy of the service loses a finding or reports one twice.
+3. A version that's published again with a changed digest is flagged, unless that exact version was yanked at an earlier position.
+4. Publishing the same digest again is never flagged.
+5. A new version that's lower than one already published is flagged, unless every higher one has been yanked.
+6. A finding names the package, both positions and both digests, and the spreadsheet has every finding.
+7. The log server is never asked more often than its limit allows.
