@@ -1,0 +1,73 @@
+// Version numbers, such as 1.10 or 2.0.0-rc.1+build5, and their order. That's the order of Semantic
+// Versioning, but with any count of numbers, each of any size.
+
+// A sort key has to fit in a Postgres index, and holds each number's size in one byte.
+pub const max_bytes = 255
+
+// A number's decimal digits, with no leading zeros. So 0 has none.
+type Number = List<u8>
+  where it.size <= max_bytes and it.all(digit => '0' <= digit <= '9') and it.first() != some('0')
+
+// One of the dotted parts of a pre-release, as "rc" and "1" are in 2.0-rc.1.
+type Label = number(Number) | word(List<u8>)
+
+// `numbers` has no trailing zeros, so 1.0 and 1.0.0 differ only in their `text`.
+pub type Version { pub readonly text: Text, numbers: List<Number>, prerelease: List<Label> }
+
+// Returns none if `text` isn't a version. What follows a + is ignored.
+pub fn parse(text: Str) -> Version? {
+  if text.size > max_bytes { return none }
+  (ordered, build) = text.cut('+')
+  (release, labels) = ordered.cut('-')
+  if build is some(words) and not words.split('.').all(is_word) { return none }
+
+  var numbers = List<Number>(), prerelease = List<Label>()
+  for digits in release.split('.') { numbers.push(try parse_number(digits)) }
+  while numbers.last() is some(last) and last.is_empty() { _ = numbers.pop() }
+  if labels is some(dotted) {
+    for label in dotted.split('.') { prerelease.push(try parse_label(label)) }
+  }
+
+  Version { text, numbers, prerelease }
+}
+
+fn parse_number(text: Str) -> Number? {
+  if text.is_empty() { return none }
+  Number.of(copy text.bytes[text.bytes.skip(0, "0")..])
+}
+
+fn parse_label(text: Str) -> Label? {
+  if parse_number(text) is some(number) { return :number(number) }
+  if is_word(text) { :word(copy text.bytes) } else { none }
+}
+
+fn is_word(text: Str) -> Bool {
+  not text.is_empty() and text.bytes.all(byte => byte.is_letter() or byte.is_digit() or byte == '-')
+}
+
+pub fn Version.is_before(self, other: Version) -> Bool { @key().less(other.key()) }
+
+// Each part of a key begins with one of these tags, so they're in the order that the parts sort in.
+const prerelease_tag: u8 = 1
+const release_tag: u8 = 2
+const number_tag: u8 = 3
+const word_tag: u8 = 4
+
+// Returns bytes that sort as the versions do, so that the database can order them too. Two versions
+// are the same if their keys are. Keys are saved, so changing them takes a migration.
+pub fn Version.key(self) -> List<u8> {
+  var key = @numbers.flat_map(number_key)
+  key.push(if @prerelease.is_empty() { release_tag } else { prerelease_tag })
+  key + @prerelease.flat_map(label_key)
+}
+
+// The size comes first, since the number with more digits is the larger.
+fn number_key(number: Number) -> List<u8> { [number_tag, u8(number.size)] + number }
+
+// A word needs no end mark, since the tag that follows it is below any byte of a longer word.
+fn label_key(label: Label) -> List<u8> {
+  match label {
+    :number(number) => number_key(number)
+    :word(word) => [word_tag] + word
+  }
+}
