@@ -71,3 +71,71 @@ fn label_key(label: Label) -> List<u8> {
     :word(word) => [word_tag] + word
   }
 }
+
+// ## What's proved of the order
+
+pub proof fn order_is_total(a: Version, b: Version, c: Version) {
+  claim a.is_before(b) or b.is_before(a) or a.key() == b.key()
+  claim not (a.is_before(b) and b.is_before(a))
+  claim if a.is_before(b) and b.is_before(c) { a.is_before(c) }
+}
+
+pub proof fn prerelease_comes_first(early: Version, release: Version) {
+  require early.numbers == release.numbers
+  require not early.prerelease.is_empty(), release.prerelease.is_empty()
+  claim early.is_before(release)
+
+  less_past(early.key(), release.key(), early.numbers.flat_map(number_key).size)
+}
+
+// The first numbers that differ decide, by their values, whatever follows them.
+pub proof fn numbers_compare_as_numbers(a: Version, b: Version, at: Size) {
+  require at < a.numbers.size, at < b.numbers.size, a.numbers[..at] == b.numbers[..at]
+  require value_of_digits(a.numbers[at], 10) < value_of_digits(b.numbers[at], 10)
+  claim a.is_before(b)
+
+  (low, high) = (a.numbers[at], b.numbers[at])
+  start = a.numbers[..at].flat_map(number_key).size
+  key_holds_number(a, at)
+  key_holds_number(b, at)
+  digits_sort_by_value(low, high)
+  less_past(a.key(), b.key(), start + 1)
+  if low.size == high.size {
+    less_past(a.key(), b.key(), start + 2)
+    less_before(a.key()[start + 2..], b.key()[start + 2..], low.size)
+  }
+}
+
+// This covers 1.0 and 1.1, since trailing zeros are dropped.
+pub proof fn more_numbers_come_later(a: Version, b: Version) {
+  require a.numbers.size < b.numbers.size, a.numbers == b.numbers[..a.numbers.size]
+  claim a.is_before(b)
+
+  key_holds_number(b, a.numbers.size)
+  less_past(a.key(), b.key(), a.numbers.flat_map(number_key).size)
+}
+
+proof fn key_holds_number(version: Version, at: Size) {
+  require at < version.numbers.size
+
+  spec front = version.numbers[..at].flat_map(number_key)
+  spec number = version.numbers[at]
+  claim version.key().starts_with(front + [number_tag, u8(number.size)] + number)
+
+  prove version.numbers == version.numbers[..at] + [number] + version.numbers[at + 1..]
+  flat_map_join(version.numbers[..at], [number], number_key)
+  flat_map_join(version.numbers[..at] + [number], version.numbers[at + 1..], number_key)
+}
+
+proof fn digits_sort_by_value(a: Number, b: Number) {
+  claim (value_of_digits(a, 10) < value_of_digits(b, 10))
+    == (a.size < b.size or (a.size == b.size and a.less(b)))
+  claim (value_of_digits(a, 10) == value_of_digits(b, 10)) == (a == b)
+  decreases a.size + b.size
+
+  (a_front, b_front) = (a[..max(a.size - 1, 0)], b[..max(b.size - 1, 0)])
+  if not a.is_empty() or not b.is_empty() { digits_sort_by_value(a_front, b_front) }
+  if a.size == b.size {
+    if a_front == b_front { less_past(a, b, a_front.size) } else { less_before(a, b, a_front.size) }
+  }
+}
