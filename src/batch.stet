@@ -1,0 +1,69 @@
+// Reads a page of the log. A page that's damaged, or that skips or repeats a position, is refused
+// whole, and asked for again. A bad entry in a good page is kept as unreadable, since the log will
+// never mend it, and refusing it would stop the audit for good.
+import json { Json }
+import ./version { Version }
+
+pub type Content =
+  | publish(package: Text, version: Version, digest: Text)
+  | yank(package: Text, version: Version)
+  | unreadable(detail: Text)
+
+pub data Entry { position: Int, content: Content }
+
+pub type Batch { pub readonly start: Int, pub readonly entries: List<Entry> }
+  claim every at, entry in @entries { entry.position == @start + at }
+
+// Returns the position at which the next batch starts.
+pub fn Batch.end(self) -> Int { @start + @entries.size }
+
+pub type BadPage = malformed(json.Error) | out_of_place(expected: Int, found: Int)
+
+data Page is Json { entries: List<json.RawJson> }
+data Placed is Json { position: Int }
+
+// Reads the reply to a request for the entries from `start` on.
+pub fn parse(start: Int, body: [u8]) -> Batch fails BadPage {
+  claim if succeeds { result.start == start }
+
+  page = json.decode<Page>(body) catch e { fail BadPage.malformed(e) }
+  var entries = List<Entry>()
+  for raw in page.entries {
+    invariant every at, entry in entries { entry.position == start + at }
+
+    position = (raw.decode<Placed>() catch e { fail BadPage.malformed(e) }).position
+    expected = start + entries.size
+    if position != expected { fail BadPage.out_of_place(expected, found: position) }
+    entries.push(Entry { position, content: read_content(raw) })
+  }
+
+  Batch { start, entries }
+}
+
+// Postgres can't store a NUL, or index a text of any size. U+FFFD is what any broken escape is read
+// as, so two names that have it could differ in the log and still be equal here.
+type Name = Text
+  where 1 <= it.size <= 1000 and not it.has('\0') and not it.contains("\u{fffd}"),
+    "must be 1 to 1000 bytes of valid text, with no NUL"
+
+type Kind = publish | yank
+data Subject is Json { kind: Kind, package: Name, version: Text }
+data Contents is Json { digest: Name }
+
+fn read_content(raw: json.RawJson) -> Content {
+  subject = raw.decode<Subject>() catch e { return unreadable(raw, "{e}") }
+  parsed = version.parse(subject.version) else return unreadable(raw, `"version": isn't a version`)
+  match subject.kind {
+    :yank => :yank(subject.package, parsed)
+    :publish => {
+      contents = raw.decode<Contents>() catch e { return unreadable(raw, "{e}") }
+      :publish(subject.package, parsed, contents.digest)
+    }
+  }
+}
+
+const max_quoted_bytes = 1000
+
+fn unreadable(raw: json.RawJson, reason: Str) -> Content {
+  :unreadable("{reason}, in {raw.text().first_bytes(max_quoted_bytes)}")
+}

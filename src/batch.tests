@@ -1,0 +1,69 @@
+fn page(entries: [Str]) -> Text { `{"entries":[` + entries.join(",") + "]}" }
+
+// Reads an entry at position 0 that has these other members.
+fn content_of(members: Str) -> Content {
+  copy parse(0, page([`{"position":0,` + members + "}"])).entries[0].content
+}
+
+test "a page has publications and yanks" {
+  batch = parse(7, page([
+    `{"position":7,"kind":"publish","package":"left-pad","version":"1.2","digest":"d","by":"ann"}`,
+    `{"position":8,"kind":"yank","package":"left-pad","version":"1.2"}`,
+  ]))
+
+  released = version.parse("1.2") else panic("it's a version")
+  expect batch.entries == [
+    Entry { position: 7, content: :publish("left-pad", released, "d") },
+    Entry { position: 8, content: :yank("left-pad", released) },
+  ]
+  expect batch.end() == 9
+}
+
+expect parse(7, page([])).end() == 7
+
+test "a page that skips, repeats or reorders a position is refused" {
+  (seven, eight, nine) = (`{"position":7}`, `{"position":8}`, `{"position":9}`)
+  expect parse(7, page([eight])) fails :out_of_place(7, 8)
+  expect parse(8, page([seven, eight])) fails :out_of_place(8, 7)
+  expect parse(7, page([seven, nine, eight])) fails :out_of_place(8, 9)
+  expect parse(7, page([seven, seven])) fails :out_of_place(8, 7)
+}
+
+test "a page that's cut off anywhere is refused" {
+  whole = page([`{"position":0,"kind":"yank","package":"a","version":"1"}`, `{"position":1}`])
+  for size in 0..whole.size { expect parse(0, whole.bytes[..size]) fails :malformed(_) }
+}
+
+test "a reply that isn't a page is never taken for an empty one" {
+  for body in [`{}`, `{"entries":null}`, `{"error":"busy"}`, "<html>", page([`{}`]), page(["3"])] {
+    expect parse(0, body) fails :malformed(_)
+  }
+}
+
+test "a bad entry is kept as unreadable, in words that Postgres can store" {
+  bad: List<Text> = [
+    `"kind":"transfer","package":"a","version":"1"`,
+    `"kind":"\u0000","package":"a","version":"1"`,
+    `"kind":"publish","package":"a","version":"1"`,
+    `"kind":"publish","package":"a","version":"1","digest":""`,
+    `"kind":"publish","package":"a","version":"1","digest":"x","digest":"y"`,
+    `"kind":"publish","package":"a","version":"nightly","digest":"d"`,
+    `"kind":"yank","package":"a","version":1.10`,
+    `"kind":"yank","package":"a\u0000","version":"1"`,
+    `"kind":"yank","package":"\ud800","version":"1"`,
+    `"kind":"yank","version":"1","package":` + json.quote("é".repeat(5000)),
+    `"kind":"yank","version":"1","package":` + "[".repeat(5000) + "]".repeat(5000),
+    `"\ud800":1`,
+  ]
+
+  for members in bad {
+    expect content_of(members) is :unreadable(detail)
+      and detail.contains(members.first_bytes(30))
+      and detail.size < 2000
+      and not detail.has('\0')
+  }
+}
+
+expect content_of(`"kind":"yank","package":"a","version":"x"`) == :unreadable(
+  `"version": isn't a version, in {"position":0,"kind":"yank","package":"a","version":"x"}`
+)
