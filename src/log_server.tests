@@ -1,0 +1,79 @@
+// These script the log server's replies, byte by byte.
+import client
+import fake_net
+import test_peers { Step, response_steps, send, with_peers }
+
+with fake_net, Http = client.new_pool(quiet: true)
+
+const page: Str = `{"entries":[{"position":4,"kind":"yank","package":"a","version":"1"}]}`
+
+// `ends` has where each fetch's batch ended, or none if it failed.
+data Run { ends: List<Int?>, requests: List<Text>, times_ms: List<Int> }
+
+// Fetches from position 4 once for each of `replies`, with no pause of its own.
+fn fetch_each(replies: [List<Step>], limit: RequestsPerMinute = 600) -> Run {
+  log = LogServer.new(web.site("http://log:80/v1"), limit)
+  var requests = List<Text>(), times_ms = List<Int>()
+  outcome = with_peers(
+    1h,
+    [test_peers.Server { port: 80 }],
+    [],
+    (event, received) => {
+      requests.push(test_peers.read_http_message(edit received) else return [])
+      times_ms.push(event.at_ms)
+      copy replies[requests.size - 1]
+    },
+    () => replies.map(_ => some(log.fetch(4, 50).end()) catch _ { none }),
+  )
+
+  expect outcome.unfinished_steps.is_empty()
+  Run { ends: outcome.result else panic("the fetches ended"), requests, times_ms }
+}
+
+fn good_reply() -> List<Step> { response_steps(5, 200, page) }
+
+fn send_and_close(text: Str) -> List<Step> { [send(5, text), Step { after_ms: 5, action: :close }] }
+
+test "a page is asked for by its start and limit" {
+  run = fetch_each([good_reply()])
+  expect run.ends == [some(5)]
+  expect run.requests[0].starts_with("GET /v1/entries?start=4&limit=50 ")
+}
+
+test "an error is a failure, even if its body is a page" {
+  run = fetch_each([response_steps(5, each(302, 404, 429, 500, 503), page), good_reply()])
+  expect run.ends == [none, some(5)]
+}
+
+test "a reply that breaks off is a failure" {
+  ok = "HTTP/1.1 200 OK\r\n"
+  broken: List<List<Step>> = [
+    send_and_close("{ok}content-length: {page.size}\r\n\r\n{page.first_bytes(40)}"),
+    send_and_close("{ok}content-length: {page.size + 1}\r\n\r\n{page}"),
+    send_and_close("{ok}transfer-encoding: chunked\r\n\r\n{page.size.hex(1)}\r\n{page}\r\n"),
+    send_and_close("{ok}connection: close\r\n\r\n{page.first_bytes(page.size - 2)}"),
+    send_and_close("{ok}content-le"),
+    [Step { action: :reset }],
+    [send(5, "{ok}content-length: {page.size}\r\n\r\n")],  // Then it stalls.
+  ]
+
+  expect fetch_each([broken[each(0..broken.size)], good_reply()]).ends == [none, some(5)]
+}
+
+test "a page from elsewhere in the log is a failure" {
+  expect fetch_each([response_steps(5, 200, page.replace("4", each("3", "5")))]).ends == [none]
+}
+
+test "no minute has more requests than the limit, counting those that fail" {
+  limit = each(1, 7)
+  replies = List.filled_by(20, i => response_steps(5, if i % 3 == 0 { 500 } else { 200 }, page))
+  times_ms = fetch_each(replies, limit).times_ms
+  expect times_ms.size == 20
+  for i in limit..20 { expect 60_000 <= times_ms[i] - times_ms[i - limit] <= 70_000 }
+}
+
+test "the log's Retry-After holds up the next request" {
+  busy = "HTTP/1.1 429 Too Many Requests\r\nretry-after: 20\r\ncontent-length: 0\r\n\r\n"
+  run = fetch_each([send_and_close(busy), good_reply()])
+  expect run.ends == [none, some(5)] and run.times_ms[1] - run.times_ms[0] >= 20_000
+}
