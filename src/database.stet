@@ -1,5 +1,6 @@
 // The tables.
 import server/db
+import server/db_rules
 
 pub type Migrations {}
 
@@ -20,6 +21,52 @@ pub Migrations is db.Schema {
           polled_at timestamptz);
         insert into log_cursor (next_position) values (0)
         """,
+    ),
+
+    // A row of version_history has its version's latest publication, unless it was only yanked.
+    db.step(
+      "create_version_history",
+      """
+        create table version_history (
+          package text not null,
+          version_key bytea not null,
+          position bigint,
+          version text,
+          digest text,
+          was_yanked boolean not null,
+          is_standing boolean not null,
+          primary key (package, version_key),
+          check (num_nulls(position, version, digest) = 0
+            or (num_nulls(position, version, digest) = 3 and not is_standing)));
+        create index standing_versions on version_history (package, version_key) where is_standing
+        """,
+    ),
+    db.step(
+      "create_finding",
+      """
+        create table finding (
+          position bigint primary key,
+          kind text not null,
+          package text,
+          version text,
+          digest text,
+          earlier_position bigint check (earlier_position < position),
+          earlier_version text,
+          earlier_digest text,
+          detail text,
+          constraint names_both_entries check (kind = 'unreadable' or 0 = num_nulls(
+            package, version, digest, earlier_position, earlier_version, earlier_digest)))
+        """,
+    ),
+    db_rules.on_update(
+      "cursor_never_goes_back",
+      "log_cursor",
+      "new.next_position >= old.next_position",
+    ),
+    db_rules.on_insert(
+      "finding_is_behind_cursor",
+      "finding",
+      "exists (select 1 from log_cursor where next_position > new.position)",
     ),
   ]
 }

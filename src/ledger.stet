@@ -3,6 +3,9 @@ import sql { Row }
 import server/db { Tx }
 import server/row
 import server/tables
+import ./batch { Batch, Entry }
+import ./rules { Conflict, History, Publication }
+import ./version { Version }
 
 // `polled_at` is when the last batch was saved, even an empty one.
 pub data Cursor is Row { next_position: Int, polled_at: Moment? }
@@ -10,4 +13,137 @@ Cursor is tables.Shared { name = "log_cursor" }
 
 pub fn cursor(edit tx: Tx) -> Cursor {
   row.required(tx.one<Cursor>("select next_position, polled_at from {Cursor.rows()}"))
+}
+
+// Examines the batch's entries in order, and moves the cursor past them, all in `tx`. If the batch
+// doesn't start at the cursor, as when another copy got there first, it does nothing and returns
+// false.
+pub fn examine_batch(edit tx: Tx, batch: Batch) -> Bool {
+  claim before examine_entry(_, _) { move_cursor(from: batch.start) returned true }
+
+  if not move_cursor(edit tx, from: batch.start, to: batch.end()) { return false }
+  for entry in batch.entries { examine_entry(edit tx, entry) }
+  true
+}
+
+// This also locks the cursor until the commit, so batches take turns.
+fn move_cursor(edit tx: Tx, from: Int, to: Int) -> Bool {
+  1 == tx.execute_and_count("""
+    update {Cursor.rows()} set next_position = {to}, polled_at = now() where next_position = {from}
+    """)
+}
+
+fn examine_entry(edit tx: Tx, entry: Entry) {
+  position = entry.position
+  match entry.content {
+    :publish(package, version, digest) => {
+      new = Publication { position, version, digest }
+      history = history_of(edit tx, package, version)
+      if rules.judge(new, history, highest_standing(edit tx, package)) is some(conflict) {
+        tx.insert(Finding.rows(), Finding.of_conflict(package, new, conflict))
+      }
+
+      save_history(edit tx, package, version, history.after(:published(new)))
+    }
+    :yank(package, version) => {
+      history = history_of(edit tx, package, version)
+      save_history(edit tx, package, version, history.after(:yanked(version)))
+    }
+    :unreadable(detail) =>
+      tx.insert(Finding.rows(), Finding { position, kind: :unreadable, detail })
+  }
+}
+
+// ## Versions' histories
+
+data HistoryRow is Row {
+  position: Int?,
+  version: Text?,
+  digest: Text?,
+  was_yanked: Bool,
+  is_standing: Bool,
+}
+
+HistoryRow is tables.Shared { name = "version_history" }
+
+fn HistoryRow.latest(self) -> Publication? {
+  parsed = version.parse(try @version) else panic("only versions that parsed are saved")
+  Publication { position: try @position, version: parsed, digest: try @digest }
+}
+
+fn history_of(edit tx: Tx, package: Str, version: Version) -> History {
+  found = tx.one<HistoryRow>("""
+    select * from {HistoryRow.rows()} where package = {package} and version_key = {version.key()}
+    """)
+    else return History {}
+
+  History { latest: found.latest(), was_yanked: found.was_yanked, is_standing: found.is_standing }
+}
+
+fn highest_standing(edit tx: Tx, package: Str) -> Publication? {
+  found = try tx.one<HistoryRow>("""
+    select * from {HistoryRow.rows()} where package = {package} and is_standing
+    order by version_key desc limit 1
+    """)
+
+  found.latest()
+}
+
+fn save_history(edit tx: Tx, package: Str, version: Version, history: History) {
+  latest = history.latest
+  tx.execute("""
+    insert into {HistoryRow.rows()}
+      (package, version_key, position, version, digest, was_yanked, is_standing)
+    values ({package}, {version.key()}, {latest?.position}, {latest?.version.text}, {latest?.digest},
+      {history.was_yanked}, {history.is_standing})
+    on conflict (package, version_key) do update set
+      position = excluded.position, version = excluded.version, digest = excluded.digest,
+      was_yanked = excluded.was_yanked, is_standing = excluded.is_standing
+    """)
+}
+
+// ## Findings
+
+pub type FindingKind = regression | changed_digest | unreadable
+pub FindingKind is Row
+
+// An unreadable entry has only its position and a `detail`. The other kinds have all but that.
+pub data Finding is Row {
+  position: Int,
+  kind: FindingKind,
+  package: Text? = none,
+  version: Text? = none,
+  digest: Text? = none,
+  earlier_position: Int? = none,
+  earlier_version: Text? = none,
+  earlier_digest: Text? = none,
+  detail: Text? = none,
+}
+
+Finding is tables.Shared { name = "finding" }
+
+fn Finding.of_conflict(package: Str, new: Publication, conflict: Conflict) -> Finding {
+  (kind, earlier) = match conflict {
+    :regression(earlier) => (FindingKind.regression, earlier)
+    :changed_digest(earlier) => (FindingKind.changed_digest, earlier)
+  }
+
+  Finding {
+    position: new.position,
+    kind,
+    package: copy package,
+    version: new.version.text,
+    digest: new.digest,
+    earlier_position: earlier.position,
+    earlier_version: earlier.version.text,
+    earlier_digest: earlier.digest,
+  }
+}
+
+// Returns up to `limit` of the findings at positions from `start` up to `end`, in the log's order.
+pub fn findings(start: Int, end: Int, limit: Int) -> List<Finding> {
+  db.all<Finding>("""
+    select * from {Finding.rows()} where position >= {start} and position < {end}
+    order by position limit {limit}
+    """)
 }

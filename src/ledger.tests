@@ -1,0 +1,168 @@
+import error
+import fake_net
+import tasks
+import server/db { Schema }
+import server/test_db
+import ./database { Migrations }
+import ./sample_log
+
+with fake_net.Network = test_db.network(),
+  Net = fake_net.FakeNet {},
+  test_db.TestDb = test_db.new(Migrations.steps)
+
+fn batch_of(log: [Text], start: Int, limit: Int) -> Batch {
+  batch.parse(start, sample_log.page(log, start, limit))
+}
+
+fn saved_cursor() -> Int { db.snapshot(tx => cursor(edit tx)).next_position }
+
+fn saved_findings() -> List<Text> {
+  findings(0, 1000, 1000).map(finding => match finding.earlier_position {
+    some(earlier) => "{finding.position} {finding.kind} {earlier}"
+    none => "{finding.position} {finding.kind}"
+  })
+}
+
+// Returns each finding as its position, its kind and the earlier position.
+fn audit(log: [Text], batch_size: Int) -> List<Text> {
+  require batch_size > 0
+
+  test_db.connect(connection => with db.Pool = db.new_pool(), db.Db = connection {
+    for start in 0..log.size by batch_size {
+      batch = batch_of(log, start, batch_size)
+      expect db.transaction(tx => examine_batch(edit tx, batch))
+    }
+
+    expect saved_cursor() == log.size
+    saved_findings()
+  })
+}
+
+fn check_audit(log: List<Text>, expected: List<Text>) {
+  expect audit(log, each(1, 100)) == expected
+}
+
+test "a regression names the highest version that stands" {
+  check_audit(
+    ["a 1.9 x", "a 1.10 x", "b 0.1 x", "a 1.2 x", "a 1.3 x", "a 1.10-rc x", "a 2-rc x", "a 2 x"],
+    ["3 regression 1", "4 regression 1", "5 regression 1"],
+  )
+}
+
+test "yanking the higher versions explains a regression, until one is published again" {
+  check_audit(
+    ["a 2 x", "a 3 x", "a 3", "a 1 x", "a 2", "a 1.1 x", "a 3 x", "a 1.2 x"],
+    ["3 regression 0", "7 regression 6"],
+  )
+}
+
+test "only an earlier yank of that exact version explains a changed digest" {
+  check_audit(
+    ["a 1.1 x", "a 1.10", "a 1.1-rc", "b 1.1", "a 1.1 y", "a 1.1", "a 1.1 z"],
+    ["4 changed_digest 0"],
+  )
+}
+
+test "one yank explains every later change" { check_audit(["a 1", "a 1 x", "a 1 y", "a 1 z"], []) }
+
+test "a digest is compared with the latest, however the version is spelled" {
+  check_audit(
+    ["a 1.0 x", "a 2 x", "a 1.0 x", "a 1.0.0+b y", "a 1.0 y", "a 01.0 x"],
+    ["3 changed_digest 2", "5 changed_digest 4"],
+  )
+}
+
+test "an unreadable entry is reported, and the audit goes on" {
+  check_audit(
+    ["a 1 x", "?", "a nightly x", "a 1 y"],
+    ["1 unreadable", "2 unreadable", "3 changed_digest 0"],
+  )
+}
+
+test "a batch that doesn't start at the cursor changes nothing" {
+  log: List<Text> = ["a 1 x", "a 1 y", "a 1 z", "a 1 w"]
+  test_db.connect(connection => with db.Pool = db.new_pool(), db.Db = connection {
+    expect db.transaction(tx => examine_batch(edit tx, batch_of(log, 0, 2)))
+    for start in [0, 1, 3] {
+      expect not db.transaction(tx => examine_batch(edit tx, batch_of(log, start, 2)))
+    }
+
+    expect saved_cursor() == 2 and saved_findings() == ["1 changed_digest 0"]
+  })
+}
+
+test "when several copies save a batch at once, one of them does" {
+  log: List<Text> = ["a 1 x", "a 1 y", "a 1 z"]
+  test_db.connect(connection => with db.Pool = db.new_pool(), db.Db = connection {
+    saved = simulate(only: [], () => {
+      tasks.map_index(3, _ => db.transaction(tx => examine_batch(edit tx, batch_of(log, 0, 3))))
+    })
+
+    expect saved.count(was_saved => was_saved) == 1
+    expect saved_cursor() == 3 and saved_findings() == ["1 changed_digest 0", "2 changed_digest 1"]
+  })
+}
+
+test "the database refuses a finding without its cursor, and a cursor that goes back" {
+  test_db.connect(connection => with db.Pool = db.new_pool(), db.Db = connection {
+    early = Entry { position: 0, content: :unreadable("") }
+    expect db.transaction(tx => examine_entry(edit tx, early)) fails error.Error { status: 500, .. }
+    expect db.transaction(tx => move_cursor(edit tx, 0, 2))
+    expect db.transaction(tx => move_cursor(edit tx, 2, 1)) fails error.Error { status: 500, .. }
+    expect saved_cursor() == 2 and saved_findings().is_empty()
+  })
+}
+
+// ## A plain model, which rereads the whole log at each entry
+
+type Package = a | b
+type Digest = x | y
+
+// These are in ascending order, and both spellings are the same version.
+table Release | spelling: Str | other_spelling: Str {
+  low         | "1.9"         | "1.9.0"
+  candidate   | "1.10-rc"     | "1.10.0-rc+7"
+  high        | "1.10"        | "1.010"
+}
+
+// A step with no digest is a yank.
+data Step { package: Package, release: Release, is_respelled: Bool, digest: Digest? }
+
+fn Step.entry(self) -> Text {
+  spelling = if @is_respelled { @release.other_spelling } else { @release.spelling }
+  if @digest is some(digest) { "{@package} {spelling} {digest}" } else { "{@package} {spelling}" }
+}
+
+fn model_finding(earlier: [Step], step: Step) -> Text? {
+  digest = try step.digest
+  same = earlier.filter(each => each.package == step.package and each.release == step.release)
+  if earlier.find_last_where(each => same.has(each) and each.digest is not none) is some(at) {
+    if earlier[at].digest == digest or same.any(each => each.digest is none) { return none }
+    return "{earlier.size} changed_digest {at}"
+  }
+
+  for release in Release.all.reversed() {
+    if Int(release) <= Int(step.release) { break }
+    last = earlier.find_last_where(each => each.package == step.package and each.release == release)
+    if last is some(at) and earlier[at].digest is not none {
+      return "{earlier.size} regression {at}"
+    }
+  }
+
+  none
+}
+
+type SmallBatch = Int where 1 <= it <= 8
+
+test "the findings agree with a plain model, whatever the batch size" (
+  steps: [Step; 16],
+  batch_size: SmallBatch,
+) {
+  set_time_limit(120s)
+  var expected = List<Text>()
+  for at, step in steps {
+    if model_finding(steps[..at], step) is some(finding) { expected.push(finding) }
+  }
+
+  expect audit(steps.map(step => step.entry()), batch_size) == expected
+}
