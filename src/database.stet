@@ -1,6 +1,7 @@
 // The tables.
 import server/db
 import server/db_rules
+import server/jobs_sql
 
 pub type Migrations {}
 
@@ -68,5 +69,6 @@ pub Migrations is db.Schema {
       "finding",
       "exists (select 1 from log_cursor where next_position > new.position)",
     ),
+    jobs_sql.create_calls_table,
   ]
 }

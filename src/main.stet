@@ -4,15 +4,29 @@
 import keys
 import settings
 import system
+import web
 import server/config
 import server/db { Db }
 import server/http
 import ./access
 import ./database
+import ./log_server { LogServer }
+import ./polling { Poller }
 import ./reports
 
-fn add_routes(edit router: http.Router<Text>) {
+fn poller_from_settings() -> Poller {
+  url = settings.url("LOG_URL") else fail config.invalid("LOG_URL", "it isn't set")
+  per_minute = settings.int("LOG_REQUESTS_PER_MINUTE", min: 1, max: 60_000) else 60
+  Poller {
+    log: LogServer.new(web.site(url), per_minute),
+    batch_size: settings.int("BATCH_SIZE", min: 1, max: 1000) else 500,
+    interval: settings.duration("POLL_INTERVAL") else 1m,
+  }
+}
+
+fn add_routes(edit router: http.Router<Text>, poller: Poller) {
   reports.add_routes(edit router)
+  router.background(() => poller.run())
   router.health("/healthz", () => true)
 }
 
@@ -26,6 +40,7 @@ fn main() {
     fail config.invalid("AUDITOR_TOKEN", "it's under 16 bytes, so it could be guessed")
   }
 
+  poller = poller_from_settings()
   http_config = http.Config { max_body: 1024 }  // No route takes a body.
 
   // Check the settings first, since a migration can't be undone.
@@ -42,7 +57,7 @@ fn main() {
       http_config,
       request => access.sign_in(request, token),
       http.json_errors,
-      add_routes,
+      router => add_routes(edit router, poller),
     )
   }
 }

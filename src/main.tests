@@ -1,8 +1,12 @@
 // These tests run the real server beside an empty database, on a simulated network and clock.
 import keys { FakeKeys }
 import server/db { Schema }
-import server/scenarios { TestClient, anonymous, as_user }
+import server/scenarios {
+  FakeResponse, PeerRequest, Peers, TestClient, anonymous, as_user, becomes_true, consistently,
+  kill, peer_address, set_peer, start, wait,
+}
 import server/test_db
+import ./sample_log
 
 with scenarios
 
@@ -12,7 +16,40 @@ const auditor_token: Str = "the auditors' token for tests"
 with Keys, KeyChecks =
   FakeKeys.with_keys([("DATABASE_URL", "".bytes), ("AUDITOR_TOKEN", auditor_token.bytes)])
 
-fn with_server(scene: fn()) { test_db.run(main, database.Migrations.steps, scene) }
+// `page_limit` is the log's own limit on a page, and it cuts off any that has over `breaks_after`.
+shared type FakeLog {
+  entries: List<Text> = [],
+  page_limit: Int = 1000,
+  breaks_after: Int = 1000,
+  delay_ms: Int = 0,
+  retry_after: Text? = none,
+  asked_at: List<Moment> = [],
+}
+
+FakeLog is Peers {
+  fn respond(edit self, request: PeerRequest) -> FakeResponse {
+    expect request.route == ["GET", "entries"]
+    @asked_at.push(request.at)
+    if @retry_after is some(seconds) {
+      return FakeResponse { status: 429, headers: [("retry-after", seconds)] }
+    }
+
+    first = request.query["start"].to_int() else panic("the start is a number")
+    limit = min(request.query["limit"].to_int() else panic("the limit is a number"), @page_limit)
+    page = sample_log.page(@entries, first, limit)
+    FakeResponse {
+      body: if limit > @breaks_after { page.first_bytes(page.size - 2) } else { page },
+      delay_ms: @delay_ms,
+    }
+  }
+}
+
+with Peers = FakeLog {}
+
+fn with_server(settings: [Str] = [], scene: fn()) {
+  log_url = "LOG_URL={peer_address("log")}"
+  test_db.run(main, database.Migrations.steps, settings: [log_url[..]] + settings, scene)
+}
 
 fn auditor() -> TestClient {
   as_user("auditor").with_header("authorization", "Bearer {auditor_token}")
@@ -30,5 +67,142 @@ test "only the auditors' token opens the reports" {
       expect anonymous().get(path).status() == 401
       expect stranger.get(path).status() == 401
     }
+  })
+}
+
+// ## Polling
+
+const story: List<Text> = ["a 1.10 x", "a 1.9 x", "a 1.10 y", "a 1.10", "a 1.10 z", "a 1.9 y"]
+const story_findings: List<Text> = ["1 regression 0", "2 changed_digest 0", "5 changed_digest 1"]
+
+fn next_position() -> Int { auditor().get("/status").int_at("next_position") }
+
+fn catches_up(time: Duration) -> Bool {
+  becomes_true(time, () => next_position() == Peers.entries.size)
+}
+
+fn saved_findings() -> List<Text> {
+  test_db.rows(
+    "select concat_ws(' ', position, kind, earlier_position) from finding order by position"
+  ).filter_map(row => row[0])
+}
+
+fn queued_jobs() -> Int { test_db.rows("select id from st_jobs").size }
+
+test "the log is read to its end without waiting for the interval, even in short pages" {
+  Peers.entries = story
+  Peers.page_limit = 2
+  with_server(() => {
+    expect catches_up(10s)
+    expect saved_findings() == story_findings
+  })
+}
+
+test "once it has caught up, it polls at the interval" {
+  with_server(["POLL_INTERVAL=20s"], () => {
+    wait(5s)
+    Peers.entries = story
+    expect consistently(10s, () => Peers.asked_at.size == 1)
+    expect catches_up(10s)
+  })
+}
+
+test "a restart resumes at the cursor, with what earlier entries established" {
+  Peers.entries = story
+  with_server(["BATCH_SIZE=2"], () => {
+    expect becomes_true(5s, () => next_position() == 2)
+    kill()
+    start([])
+    expect catches_up(30s)
+    expect saved_findings() == story_findings and queued_jobs() == 1
+  })
+}
+
+test "the status says why polling is held up, until it recovers" {
+  Peers.entries = story
+  with_server(() => {
+    set_peer("log", each(:status(500), :status(404), :down, :drop, :stall))
+    Peers.entries.push("a 2 x")
+    expect becomes_true(2m, () => auditor().get("/status").json_at("last_error") != "null")
+    expect next_position() < Peers.entries.size
+
+    set_peer("log", :ok)
+    expect catches_up(2m)
+    expect auditor().get("/status").json_at("last_error") == "null"
+    expect saved_findings() == story_findings
+  })
+}
+
+test "polling outlasts an outage of a week" {
+  Peers.entries = story
+  Peers.breaks_after = 0
+  with_server(() => {
+    wait(5s)
+    wait(scenarios.day * 7, jumps: 5)
+    Peers.breaks_after = 1000
+    expect catches_up(10m)
+  })
+}
+
+test "if large pages keep breaking off, it gets through in smaller ones" {
+  Peers.entries = story
+  Peers.breaks_after = 3
+  with_server(["BATCH_SIZE=10"], () => {
+    expect catches_up(30s)
+    expect saved_findings() == story_findings
+  })
+}
+
+test "the request limit holds through failures and restarts" {
+  Peers.entries = story
+  Peers.breaks_after = 1
+  with_server(["LOG_REQUESTS_PER_MINUTE=6", "BATCH_SIZE=2", "POLL_INTERVAL=1s"], () => {
+    for _ in 0..8 {
+      wait(7s)
+      kill()
+      start([])
+    }
+
+    times = copy Peers.asked_at
+    expect times.size >= 4
+    for i in 1..times.size { expect times[i] - times[i - 1] >= 10s }
+  })
+}
+
+test "the request limit holds if the server stops in the middle of a request" {
+  Peers.delay_ms = 25_000
+  with_server(["LOG_REQUESTS_PER_MINUTE=1"], () => {
+    wait(each(2s, 20s))
+    if each(true, false) { kill() } else { scenarios.send_sigterm() }
+    start([])
+    expect becomes_true(5m, () => Peers.asked_at.size == 2)
+    expect Peers.asked_at[1] - Peers.asked_at[0] >= 1m
+  })
+}
+
+test "the log's Retry-After is obeyed, even after a restart" {
+  Peers.entries = story
+  Peers.retry_after = "90"
+  with_server(() => {
+    wait(5s)
+    Peers.retry_after = none
+    kill()
+    start([])
+    expect catches_up(3m)
+    expect Peers.asked_at[1] - Peers.asked_at[0] >= 90s
+  })
+}
+
+// This runs many times, each with another crash, lost reply or outage of the log or the database.
+test "whatever fails, each position is examined once" {
+  set_time_limit(5m)
+  with_server(["BATCH_SIZE=3", "POLL_INTERVAL=2s"], () => {
+    simulate(() => {
+      Peers.entries = story
+      wait(5s)
+    })
+
+    expect catches_up(10m)
+    expect saved_findings() == story_findings and queued_jobs() == 1
   })
 }
