@@ -1,4 +1,5 @@
 // These tests run the real server beside an empty database, on a simulated network and clock.
+import csv
 import keys { FakeKeys }
 import server/db { Schema }
 import server/scenarios {
@@ -62,7 +63,7 @@ test "a new audit starts at position 0" {
 test "only the auditors' token opens the reports" {
   with_server(() => {
     stranger = as_user("stranger").with_header("authorization", "Bearer a guess at the token")
-    for path in ["/status"] {
+    for path in ["/status", "/findings.csv"] {
       expect auditor().get(path).status() == 200
       expect anonymous().get(path).status() == 401
       expect stranger.get(path).status() == 401
@@ -204,5 +205,61 @@ test "whatever fails, each position is examined once" {
 
     expect catches_up(10m)
     expect saved_findings() == story_findings and queued_jobs() == 1
+  })
+}
+
+// ## The spreadsheet
+
+const header: Str =
+  "kind,package,position,version,digest,earlier_position,earlier_version,earlier_digest,detail"
+
+fn downloaded_rows() -> List<List<Text>> {
+  reply = auditor().get("/findings.csv")
+  expect reply.status() == 200 and reply.header("content-type") == "text/csv; charset=utf-8"
+  expect reply.header("content-disposition").contains("findings.csv")
+  expect reply.body.starts_with("\u{feff}{header}\r\n")
+  copy csv.rows(reply.body, ',')[1..]
+}
+
+test "with no findings, the sheet has only its header" {
+  with_server(() => { expect downloaded_rows().is_empty() })
+}
+
+test "a row names the package, both positions, both versions and both digests" {
+  Peers.entries = ["pad 1.10 sha256:a1", "pad 1.9 sha256:b2", "pad 1.10.0 sha256:c3", "?"]
+  with_server(() => {
+    expect catches_up(10s)
+    expect downloaded_rows().map(row => row.join("|")) == [
+      "regression|pad|1|'1.9|sha256:b2|0|'1.10|sha256:a1|",
+      "changed_digest|pad|2|'1.10.0|sha256:c3|0|'1.10|sha256:a1|",
+      `unreadable||3||||||"kind": is needed, in {"position":3}`,
+    ]
+  })
+}
+
+test "what a maintainer wrote can't run as a formula, or break out of its cell" {
+  Peers.entries = ["=cmd() 1 é,\"\nx", "=cmd() 1 @sum(1)"]
+  with_server(() => {
+    expect catches_up(10s)
+    expect downloaded_rows().map(row => row.join("|"))
+      == ["changed_digest|'=cmd()|1|1|'@sum(1)|0|1|é,\"\nx|"]
+  })
+}
+
+test "a sheet that takes several queries has each finding once, in order" {
+  Peers.entries = List.filled(1001, "?")
+  with_server(() => {
+    expect catches_up(10s)
+    expect downloaded_rows().map(row => row[2]) == List.filled_by(1001, position => "{position}")
+  })
+}
+
+test "whatever fails, a download that seems whole has every finding" {
+  set_time_limit(5m)
+  Peers.entries = story
+  with_server(() => {
+    expect catches_up(10s)
+    reply = simulate(() => auditor().get("/findings.csv"))
+    if reply.end is :status(200) { expect reply.body.lines().size == 1 + story_findings.size }
   })
 }
