@@ -29,8 +29,6 @@ pub fn parse(start: Int, body: [u8]) -> Batch fails BadPage {
   page = json.decode<Page>(body) catch e { fail BadPage.malformed(e) }
   var entries = List<Entry>()
   for raw in page.entries {
-    invariant every at, entry in entries { entry.position == start + at }
-
     position = (raw.decode<Placed>() catch e { fail BadPage.malformed(e) }).position
     expected = start + entries.size
     if position != expected { fail BadPage.out_of_place(expected, found: position) }

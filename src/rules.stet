@@ -99,8 +99,6 @@ pub proof fn same_digest_is_never_flagged(
   }
 
   claim judge(new, replay(events), highest) is none
-
-  latest_was_published(events)
 }
 
 // Contents are never swapped unnoticed: if a version was never yanked and nothing was flagged, all
@@ -131,13 +129,4 @@ proof fn replay_remembers(events: [Event], at: Size) {
   }
 
   if not events.is_empty() { replay_remembers(events[..events.size - 1], at) }
-}
-
-proof fn latest_was_published(events: [Event]) {
-  claim match replay(events).latest {
-    some(latest) => any event in events { event is :published(each) and each == latest }
-    none => every event in events { event is :yanked(_) }
-  }
-
-  if not events.is_empty() { latest_was_published(events[..events.size - 1]) }
 }

@@ -101,7 +101,6 @@ pub proof fn numbers_compare_as_numbers(a: Version, b: Version, at: Size) {
   digits_sort_by_value(low, high)
   less_past(a.key(), b.key(), start + 1)
   if low.size == high.size {
-    less_past(a.key(), b.key(), start + 2)
     less_before(a.key()[start + 2..], b.key()[start + 2..], low.size)
   }
 }
@@ -123,7 +122,6 @@ proof fn key_holds_number(version: Version, at: Size) {
   claim version.key().starts_with(front + [number_tag, u8(number.size)] + number)
 
   prove version.numbers == version.numbers[..at] + [number] + version.numbers[at + 1..]
-  flat_map_join(version.numbers[..at], [number], number_key)
   flat_map_join(version.numbers[..at] + [number], version.numbers[at + 1..], number_key)
 }
 
