@@ -183,14 +183,20 @@ test "the request limit holds if the server stops in the middle of a request" {
 
 test "the log's Retry-After is obeyed, even after a restart" {
   Peers.entries = story
-  Peers.retry_after = "90"
+  pause = each(90s, 1h)  // The second is longer than any of the queue's own waits.
+  Peers.retry_after = "{pause.seconds()}"
   with_server(() => {
     wait(5s)
+    expect auditor()
+      .get("/status")
+      .text_at("last_error")
+      .contains(if pause == 1h { "pause" } else { "busy" })
     Peers.retry_after = none
     kill()
     start([])
-    expect catches_up(3m)
-    expect Peers.asked_at[1] - Peers.asked_at[0] >= 90s
+    wait(pause - 1m, jumps: 10)
+    expect catches_up(10m)
+    expect Peers.asked_at[1] - Peers.asked_at[0] >= pause
   })
 }
 

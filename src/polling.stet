@@ -12,11 +12,15 @@ pub type BatchSize = Int where 1 <= it <= 1000
 // `interval` is the wait after a poll that finds nothing new.
 pub data Poller { log: LogServer, batch_size: BatchSize, interval: Duration }
 
-// A job holds nothing, since the cursor says where it starts.
+// The cursor says where a job starts. It holds only why it was put off, which is usually nothing.
 data Batches {}
 Batches is jobs_sql.Queue<Text> { name = "batches" }
 
 const owner: Str = "log"
+const longest_wait = 5m
+const longest_pause = 24h
+
+type Answer = batch(Batch) | pause(Duration)
 
 // Runs until the server stops.
 pub fn Poller.run(self) {
@@ -27,7 +31,7 @@ pub fn Poller.run(self) {
   // lease ends, and some of the lease may be used up by the time that a request is sent.
   gap = @log.request_gap
   options = jobs.Options {
-    waits: jobs.doubling(max(gap, 1s), 5m),
+    waits: jobs.doubling(max(gap, 1s), longest_wait),
     give_up: :not_ever,
     lease: 20s + gap * 2,
   }
@@ -35,25 +39,32 @@ pub fn Poller.run(self) {
   Batches {}.run(
     :one_peer,
     (_: Text, job: jobs.Job<Text>) => @fetch(job.earlier_tries),
-    (_: Text, edit tx: Tx, _: Text, batch: Batch) => @save(edit tx, batch),
+    (_: Text, edit tx: Tx, _: Text, answer: Answer) => @save(edit tx, answer),
     options,
   )
 }
 
 // Returns why polling is held up, or none if it isn't.
 pub fn last_error(edit tx: Tx) -> Text? {
-  tx.one<Text>(
-    "select last_error from st_jobs where queue = 'batches' and last_error <> '' limit 1"
-  )
+  tx.one<Text>("""
+    select coalesce(nullif(last_error, ''), value, '') from st_jobs
+    where queue = 'batches' and (last_error <> '' or value <> '') limit 1
+    """)
 }
 
-fn queue_next(edit tx: Tx, wait: Duration) {
-  Batches {}.add(edit tx, owner, "", at: Clock.now() + wait)
+fn queue_next(edit tx: Tx, wait: Duration, reason: Str = "") {
+  Batches {}.add(edit tx, owner, copy reason, at: Clock.now() + wait)
 }
 
-fn Poller.fetch(self, earlier_tries: Int) -> Batch {
+fn Poller.fetch(self, earlier_tries: Int) -> Answer {
   start = db.snapshot(tx => ledger.cursor(edit tx)).next_position
-  @log.fetch(start, limit_after(earlier_tries, @batch_size))
+  fetched = @log.fetch(start, limit_after(earlier_tries, @batch_size)) catch e {
+    // The queue obeys a short Retry-After, but would cut a longer one down to about its own waits.
+    if e.wait() > longest_wait { return :pause(min(e.wait(), longest_pause)) }
+    fail e
+  }
+
+  :batch(fetched)
 }
 
 // Each retry asks for half as much, so that a page that's too large or too slow can't stop the
@@ -67,12 +78,13 @@ fn limit_after(earlier_tries: Int, batch_size: BatchSize) -> Int {
 expect [0, 1, 2, 9, 10, 1_000_000].map(tries => limit_after(tries, 1000))
   == [1000, 500, 250, 2, 1, 1]
 
-// A short page doesn't show that the log has ended, since the log may have a lower limit of its
-// own.
-fn Poller.save(self, edit tx: Tx, batch: Batch) {
-  is_caught_up = ledger.examine_batch(edit tx, batch) and batch.entries.is_empty()
-  queue_next(
-    edit tx,
-    if is_caught_up { max(@interval, @log.request_gap) } else { @log.request_gap },
-  )
+fn Poller.save(self, edit tx: Tx, answer: Answer) {
+  match answer {
+    :pause(wait) => queue_next(edit tx, wait, "the log asked for a pause of {wait}")
+    :batch(batch) => {
+      // Only an empty page shows that the log has ended, since it may limit a page's size itself.
+      is_caught_up = ledger.examine_batch(edit tx, batch) and batch.entries.is_empty()
+      queue_next(edit tx, max(@log.request_gap, if is_caught_up { @interval } else { 0s }))
+    }
+  }
 }
