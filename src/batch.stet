@@ -26,7 +26,7 @@ data Placed is Json { position: Int }
 pub fn parse(start: Int, body: [u8]) -> Batch fails BadPage {
   claim if succeeds { result.start == start }
 
-  page = json.decode<Page>(body) catch e { fail BadPage.malformed(e) }
+  page = json.decode<Page>(mark_bad_bytes(body)) catch e { fail BadPage.malformed(e) }
   var entries = List<Entry>()
   for raw in page.entries {
     position = (raw.decode<Placed>() catch e { fail BadPage.malformed(e) }).position
@@ -38,8 +38,12 @@ pub fn parse(start: Int, body: [u8]) -> Batch fails BadPage {
   Batch { start, entries }
 }
 
-// Postgres can't store a NUL, or index a text of any size. U+FFFD is what any broken escape is read
-// as, so two names that have it could differ in the log and still be equal here.
+// The JSON reader would refuse a whole page for one NUL, or one byte that isn't UTF-8. As U+FFFD,
+// such a byte spoils only the string that it's in.
+fn mark_bad_bytes(body: [u8]) -> Text { body.utf8_lossy().replace("\0", "\u{fffd}") }
+
+// Postgres can't store a NUL, or index a text of any size. U+FFFD is what any bad byte or broken
+// escape is read as, so two names that have it could differ in the log and still be equal here.
 type Name = Text
   where 1 <= it.size <= 1000 and not it.has('\0') and not it.contains("\u{fffd}"),
     "must be 1 to 1000 bytes of valid text, with no NUL"

@@ -67,3 +67,42 @@ test "a bad entry is kept as unreadable, in words that Postgres can store" {
 expect content_of(`"kind":"yank","package":"a","version":"x"`) == :unreadable(
   `"version": isn't a version, in {"position":0,"kind":"yank","package":"a","version":"x"}`
 )
+
+// Returns a page whose second entry has these bytes, unescaped, between `before` and `after`.
+fn page_with_bytes(before: Str, bytes: [u8], after: Str) -> List<u8> {
+  concat([
+    `{"entries":[{"position":0,"kind":"yank","package":"é","version":"1"},{"position":1,`,
+    before,
+    bytes,
+    after,
+    `},{"position":2,"kind":"yank","package":"é","version":"1"}]}`,
+  ])
+}
+
+test "bytes that aren't valid text, or a NUL, spoil only their own entry" {
+  // These are bytes that UTF-8 never has, a character cut short, a surrogate, an overlong /, a NUL.
+  bad: List<List<u8>> = [[0xff, 0xfe], ['a', 0xf0, 0x9f], [0xed, 0xa0, 0x80], [0xc0, 0xaf], [0]]
+  for bytes in bad {
+    for field in [
+      `"kind":"yank","version":"1","package":"`,
+      `"kind":"publish","package":"a","version":"1","digest":"`,
+      `"kind":"yank","package":"a","version":"1-`,
+      `"package":"a","version":"1","kind":"yank`,
+    ] {
+      contents = parse(0, page_with_bytes(field, bytes, `"`)).entries.map(entry => entry.content)
+      expect contents is [:yank("é", _), :unreadable(detail), :yank("é", _)]
+        and detail.contains(field)
+        and not detail.has('\0')
+    }
+  }
+}
+
+test "bad bytes in a member that the audit doesn't read are ignored" {
+  body = page_with_bytes(`"kind":"yank","package":"a","version":"1","by":"`, [0xff, 0], `"`)
+  expect parse(0, body).entries[1].content is :yank("a", _)
+}
+
+test "bad bytes outside a string damage the page" {
+  body = page_with_bytes(`"kind":"yank","package":"a","version":"1"`, [each(0xff, 0)], "")
+  expect parse(0, body) fails :malformed(_)
+}

@@ -17,6 +17,9 @@ const auditor_token: Str = "the auditors' token for tests"
 with Keys, KeyChecks =
   FakeKeys.with_keys([("DATABASE_URL", "".bytes), ("AUDITOR_TOKEN", auditor_token.bytes)])
 
+// Where an entry has this, the log sends the bytes FF FE.
+const not_text: Str = "<FF-FE>"
+
 // `page_limit` is the log's own limit on a page, and it cuts off any that has over `breaks_after`.
 shared type FakeLog {
   entries: List<Text> = [],
@@ -38,10 +41,8 @@ FakeLog is Peers {
     first = request.query["start"].to_int() else panic("the start is a number")
     limit = min(request.query["limit"].to_int() else panic("the limit is a number"), @page_limit)
     page = sample_log.page(@entries, first, limit)
-    FakeResponse {
-      body: if limit > @breaks_after { page.first_bytes(page.size - 2) } else { page },
-      delay_ms: @delay_ms,
-    }
+    sent = if limit > @breaks_after { page.first_bytes(page.size - 2) } else { page }
+    FakeResponse { binary_body: sent.bytes.replace(not_text, [0xff, 0xfe]), delay_ms: @delay_ms }
   }
 }
 
@@ -249,6 +250,15 @@ test "what a maintainer wrote can't run as a formula, or break out of its cell" 
     expect catches_up(10s)
     expect downloaded_rows().map(row => row.join("|"))
       == ["changed_digest|'=cmd()|1|1|'@sum(1)|0|1|é,\"\nx|"]
+  })
+}
+
+test "a name that isn't valid text is reported, and the audit gets past it" {
+  Peers.entries = ["a 1 x", "{not_text} 1 x", "a 1 y"]
+  with_server(() => {
+    expect catches_up(10s)
+    expect saved_findings() == ["1 unreadable", "2 changed_digest 0"]
+    expect downloaded_rows()[0][8].contains("\"package\":\"\u{fffd}\u{fffd}\"")
   })
 }
 
