@@ -106,3 +106,36 @@ test "bad bytes outside a string damage the page" {
   body = page_with_bytes(`"kind":"yank","package":"a","version":"1"`, [each(0xff, 0)], "")
   expect parse(0, body) fails :malformed(_)
 }
+
+fn publication_of(package: Str, digest: Str) -> Content {
+  content_of(
+    `"kind":"publish","version":"1","package":`
+      + json.quote(package)
+      + `,"digest":`
+      + json.quote(digest)
+  )
+}
+
+test "a name or a digest may have 1000 bytes, but not 1001" {
+  longest = each("a".repeat(1000), "é".repeat(500))
+  expect publication_of(longest, longest) is :publish(package, _, digest)
+    and package == longest
+    and digest == longest
+
+  for bad in ["{longest}a", ""] {
+    expect publication_of(bad, "d") is :unreadable(detail) and detail.starts_with(`"package": must`)
+    expect publication_of("a", bad) is :unreadable(detail) and detail.starts_with(`"digest": must`)
+    expect content_of(`"kind":"yank","version":"1","package":` + json.quote(bad)) is :unreadable(_)
+  }
+}
+
+test "any name is read exactly as it's written, or else is unreadable" (name: Text) {
+  if 1 <= name.size <= 1000 and name.chars.all(c => Int(c) is not (0 | 0xfffd)) {
+    expect publication_of(name, name) is :publish(package, _, digest)
+      and package == name
+      and digest == name
+  } else {
+    expect publication_of(name, "d") is :unreadable(detail) and not detail.has('\0')
+    expect publication_of("a", name) is :unreadable(detail) and not detail.has('\0')
+  }
+}

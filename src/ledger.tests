@@ -72,6 +72,45 @@ test "a digest is compared with the latest, however the version is spelled" {
   )
 }
 
+// Each pair would be equal if case, accents or spaces were ignored, or if only its start was kept.
+fn lookalikes() -> (Text, Text) {
+  stem = "a".repeat(999)
+  pairs: List<(Text, Text)> = [
+    ("pad", "Pad"),
+    ("é", "É"),
+    ("é", "e\u{301}"),
+    ("pad", "pad\t"),
+    ("{stem}a", "{stem}b"),
+  ]
+
+  copy pairs[each(0..pairs.size)]
+}
+
+test "names that look alike are different packages" {
+  (one, other) = lookalikes()
+  check_audit(
+    ["{one} 2 x", "{other} 1 x", "{other} 2 y", "{other} 2", "{one} 2 z", "{one} 1 y"],
+    ["4 changed_digest 0", "5 regression 4"],
+  )
+}
+
+test "digests that look alike are different" {
+  (one, other) = lookalikes()
+  check_audit(["a 1 {one}", "a 1 {other}", "a 1 {other}"], ["1 changed_digest 0"])
+}
+
+test "pre-releases that differ in case are different versions" {
+  check_audit(["a 1-RC x", "a 1-rc y", "a 1-RC", "a 1-rc z"], ["3 changed_digest 1"])
+}
+
+test "an unreadable entry establishes nothing" {
+  long = "d".repeat(1001)
+  check_audit(
+    ["a 1 x", "a 1 {long}", "a 3 {long}", "a 1 x", "a 2 x"],
+    ["1 unreadable", "2 unreadable"],
+  )
+}
+
 test "an unreadable entry is reported, and the audit goes on" {
   check_audit(
     ["a 1 x", "?", "a nightly x", "a 1 y"],

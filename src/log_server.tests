@@ -60,6 +60,23 @@ test "a reply that breaks off is a failure" {
   expect fetch_each([broken[each(0..broken.size)], good_reply()]).ends == [none, some(5)]
 }
 
+test "a reply may have 16 MiB, but no more" {
+  set_time_limit(120s)
+  largest = page + " ".repeat((16 << 20) - page.size)
+
+  // With no length, a client that kept just the first 16 MiB would take them for the whole page.
+  has_length = each(true, false)
+  replies = [largest + " ", largest].map(body => {
+    if has_length {
+      response_steps(5, 200, body)
+    } else {
+      send_and_close("HTTP/1.1 200 OK\r\nconnection: close\r\n\r\n{body}")
+    }
+  })
+
+  expect fetch_each(replies).ends == [none, some(5)]
+}
+
 test "a page from elsewhere in the log is a failure" {
   expect fetch_each([response_steps(5, 200, page.replace("4", each("3", "5")))]).ends == [none]
 }

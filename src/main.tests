@@ -201,6 +201,46 @@ test "the log's Retry-After is obeyed, even after a restart" {
   })
 }
 
+test "a Retry-After of more than a day holds polling up for just a day" {
+  set_time_limit(120s)
+  Peers.entries = story
+  Peers.retry_after = copy each("86401", "99999999999999999999999", "Fri, 01 Jan 2100 00:00:00 GMT")
+  with_server(() => {
+    wait(5s)
+    Peers.retry_after = none
+    if each(true, false) {
+      kill()
+      start([])
+    }
+
+    wait(24h - 1m, jumps: 10)
+    expect catches_up(2m)
+    expect 24h <= Peers.asked_at[1] - Peers.asked_at[0] <= 24h + 5s
+  })
+}
+
+test "a Retry-After that's shorter than the request limit's gap doesn't replace it" {
+  Peers.retry_after = copy each("0", "1", "soon")
+  with_server(["LOG_REQUESTS_PER_MINUTE=2"], () => {
+    wait(2s)
+    kill()  // The next process doesn't know when this one asked.
+    start([])
+    expect becomes_true(2m, () => Peers.asked_at.size == 2)
+    expect Peers.asked_at[1] - Peers.asked_at[0] >= 30s
+  })
+}
+
+test "retries wait twice as long each time, up to 5 minutes" {
+  set_time_limit(120s)
+  Peers.breaks_after = 0
+  with_server(["LOG_REQUESTS_PER_MINUTE=1"], () => {
+    expect becomes_true(30m, () => Peers.asked_at.size == 6)
+    for i, least in [1m, 2m, 4m, 5m, 5m] {
+      expect least <= Peers.asked_at[i + 1] - Peers.asked_at[i] <= least + 2s
+    }
+  })
+}
+
 // This runs many times, each with another crash, lost reply or outage of the log or the database.
 test "whatever fails, each position is examined once" {
   set_time_limit(5m)
