@@ -20,7 +20,9 @@ pub fn LogServer.new(site: web.Site, limit: RequestsPerMinute) -> LogServer {
 pub fn LogServer.fetch(self, start: Int, limit: Int) -> Batch fails error.Error {
   claim if succeeds { result.start == start }
 
-  reply = @api.get("/entries?start={start}&limit={limit}")
+  // If a reused connection is dropped, a plain GET is sent again at once, outside the request
+  // limit.
+  reply = @api.request("/entries?start={start}&limit={limit}", web.Request { effect: :once })
   body = reply.full_body()
   batch.parse(start, body) catch problem {
     fail match problem {

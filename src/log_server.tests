@@ -89,6 +89,14 @@ test "no minute has more requests than the limit, counting those that fail" {
   for i in limit..20 { expect 60_000 <= times_ms[i] - times_ms[i - limit] <= 70_000 }
 }
 
+test "a request that's dropped on a reused connection isn't sent again at once" {
+  keeps_open = [send(5, "HTTP/1.1 200 OK\r\ncontent-length: {page.size}\r\n\r\n{page}")]
+  dropped = [Step { after_ms: 5, action: each(:close, :reset) }]
+  run = fetch_each([keeps_open, dropped, good_reply(), good_reply()], limit: 6)
+  for i in 1..run.times_ms.size { expect run.times_ms[i] - run.times_ms[i - 1] >= 10_000 }
+  expect run.ends == [some(5), none, some(5), some(5)]
+}
+
 test "the log's Retry-After holds up the next request" {
   busy = "HTTP/1.1 429 Too Many Requests\r\nretry-after: 20\r\ncontent-length: 0\r\n\r\n"
   run = fetch_each([send_and_close(busy), good_reply()])
