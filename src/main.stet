@@ -25,6 +25,11 @@ fn poller_from_settings() -> Poller {
 }
 
 fn add_routes(edit router: http.Router<Text>, poller: Poller) {
+  // Every route but the health check needs the token, and none of them changes anything.
+  claim before http.Router.adds(_, route, _) {
+    not route.writes and (route.entry is :credential or route.text == "GET /healthz")
+  }
+
   reports.add_routes(edit router)
   router.background(() => poller.run())
   router.health("/healthz", () => true)

@@ -7,6 +7,7 @@ import server/scenarios {
   kill, peer_address, set_peer, start, wait,
 }
 import server/test_db
+import server/two_worlds
 import ./sample_log
 
 with scenarios
@@ -48,9 +49,9 @@ FakeLog is Peers {
 
 with Peers = FakeLog {}
 
-fn with_server(settings: [Str] = [], scene: fn()) {
+fn with_server(settings: [Str] = [], autostart: Bool = true, scene: fn()) {
   log_url = "LOG_URL={peer_address("log")}"
-  test_db.run(main, database.Migrations.steps, settings: [log_url[..]] + settings, scene)
+  test_db.run(main, database.Migrations.steps, autostart, settings: [log_url[..]] + settings, scene)
 }
 
 fn auditor() -> TestClient {
@@ -70,6 +71,71 @@ test "only the auditors' token opens the reports" {
       expect stranger.get(path).status() == 401
     }
   })
+}
+
+test "a token that's nearly right is refused" {
+  with_server(() => {
+    for guess in [
+      "",
+      auditor_token.first_bytes(16),
+      "{auditor_token}x",
+      auditor_token.upper_ascii(),
+    ] {
+      stranger = as_user("stranger").with_header("authorization", "Bearer {guess}")
+      for path in ["/status", "/findings.csv"] { expect stranger.get(path).status() == 401 }
+    }
+  })
+}
+
+test "the server won't start without a token of 16 bytes" {
+  token: Text? = each(none, "", "a".repeat(15))
+  _ = Keys.known.swap_remove("AUDITOR_TOKEN")
+  if token is some(short) { Keys.put("AUDITOR_TOKEN", short) }
+  with_server(autostart: false, () => {
+    run = scenarios.run_command("")
+    expect run.exit_code == 2 and run.stderr.contains("AUDITOR_TOKEN")
+    expect run.stderr.contains(
+      if (token else "").is_empty() { "isn't set" } else { "under 16 bytes" }
+    )
+    expect Peers.asked_at.is_empty()
+  })
+}
+
+test "a token of just 16 bytes will do" {
+  token = "a".repeat(16)
+  Keys.put("AUDITOR_TOKEN", token)
+  with_server(() => {
+    holder = as_user("auditor").with_header("authorization", "Bearer {token}")
+    expect holder.get("/status").status() == 200
+  })
+}
+
+test "the token goes into no reply, log line, table or request to the log" {
+  with_server(() => {
+    since = scenarios.checkpoint()
+    Peers.entries = ["pad 1 first-digest", "pad 1 second-digest"]
+    expect catches_up(2m)
+    for path in ["/status", "/findings.csv", "/healthz", "/nowhere"] {
+      for client in [auditor(), anonymous()] { expect not client.get(path).contains(auditor_token) }
+    }
+
+    expect since.places_reached(auditor_token).is_empty()
+    expect since.places_reached("second-digest") == [:peer("sql")]
+  })
+}
+
+test "without the token, nobody can tell whether anything was flagged" {
+  two_worlds.run(
+    scene => with_server(scene),
+    worlds => {
+      stranger = as_user("stranger").with_header("authorization", "Bearer a guess at the token")
+      _ = worlds.secretly(owner: auditor(), outsiders: [stranger, anonymous()], () => {
+        Peers.entries = story
+        expect catches_up(2m)
+        auditor().get("/findings.csv")
+      })
+    },
+  )
 }
 
 // ## Polling
