@@ -1,5 +1,6 @@
 // Version numbers, such as 1.10 or 2.0.0-rc.1+build5, and their order. That's the order of Semantic
 // Versioning, but with any count of numbers, each of any size.
+part lemmas/version
 
 // A sort key has to fit in a Postgres index, and holds each number's size in one byte.
 pub const max_bytes = 255
@@ -8,11 +9,14 @@ pub const max_bytes = 255
 type Number = List<u8>
   where it.size <= max_bytes and it.all(digit => '0' <= digit <= '9') and it.first() != some('0')
 
+type Word = List<u8> where not it.is_empty() and it.all(is_word_byte)
+
 // One of the dotted parts of a pre-release, as "rc" and "1" are in 2.0-rc.1.
-type Label = number(Number) | word(List<u8>)
+type Label = number(Number) | word(Word)
 
 // `numbers` has no trailing zeros, so 1.0 and 1.0.0 differ only in their `text`.
 pub type Version { pub readonly text: Text, numbers: List<Number>, prerelease: List<Label> }
+  claim if @numbers.last() is some(last) { not last.is_empty() }
 
 // Returns none if `text` isn't a version. What follows a + is ignored.
 pub fn parse(text: Str) -> Version? {
@@ -41,9 +45,8 @@ fn parse_label(text: Str) -> Label? {
   if is_word(text) { :word(copy text.bytes) } else { none }
 }
 
-fn is_word(text: Str) -> Bool {
-  not text.is_empty() and text.bytes.all(byte => byte.is_letter() or byte.is_digit() or byte == '-')
-}
+fn is_word(text: Str) -> Bool { not text.is_empty() and text.bytes.all(is_word_byte) }
+fn is_word_byte(byte: u8) -> Bool { byte.is_letter() or byte.is_digit() or byte == '-' }
 
 pub fn Version.is_before(self, other: Version) -> Bool { @key().less(other.key()) }
 
@@ -114,26 +117,65 @@ pub proof fn more_numbers_come_later(a: Version, b: Version) {
   less_past(a.key(), b.key(), a.numbers.flat_map(number_key).size)
 }
 
-proof fn key_holds_number(version: Version, at: Size) {
-  require at < version.numbers.size
-
-  spec front = version.numbers[..at].flat_map(number_key)
-  spec number = version.numbers[at]
-  claim version.key().starts_with(front + [number_tag, u8(number.size)] + number)
-
-  prove version.numbers == version.numbers[..at] + [number] + version.numbers[at + 1..]
-  flat_map_join(version.numbers[..at] + [number], version.numbers[at + 1..], number_key)
+// Numbers come before words. Among their own kind, numbers go by value and words by their bytes.
+spec fn label_is_before(a: Label, b: Label) -> Bool {
+  match (a, b) {
+    (:number(low), :number(high)) => value_of_digits(low, 10) < value_of_digits(high, 10)
+    (:word(low), :word(high)) => low.less(high)
+    (:number(_), :word(_)) => true
+    (:word(_), :number(_)) => false
+  }
 }
 
-proof fn digits_sort_by_value(a: Number, b: Number) {
-  claim (value_of_digits(a, 10) < value_of_digits(b, 10))
-    == (a.size < b.size or (a.size == b.size and a.less(b)))
-  claim (value_of_digits(a, 10) == value_of_digits(b, 10)) == (a == b)
-  decreases a.size + b.size
+// Between two pre-releases of one release, the first labels that differ decide.
+pub proof fn first_different_label_decides(a: Version, b: Version, at: Size) {
+  require a.numbers == b.numbers
+  require at < a.prerelease.size, at < b.prerelease.size, a.prerelease[..at] == b.prerelease[..at]
+  require label_is_before(a.prerelease[at], b.prerelease[at])
+  claim a.is_before(b)
 
-  (a_front, b_front) = (a[..max(a.size - 1, 0)], b[..max(b.size - 1, 0)])
-  if not a.is_empty() or not b.is_empty() { digits_sort_by_value(a_front, b_front) }
-  if a.size == b.size {
-    if a_front == b_front { less_past(a, b, a_front.size) } else { less_before(a, b, a_front.size) }
+  key_holds_label(a, at)
+  key_holds_label(b, at)
+  start = a.numbers.flat_map(number_key).size + 1 + a.prerelease[..at].flat_map(label_key).size
+  a_rest = a.prerelease[at + 1..].flat_map(label_key)
+  b_rest = b.prerelease[at + 1..].flat_map(label_key)
+  labels_begin_with_tag(a.prerelease[at + 1..])
+  label_keys_sort(a.prerelease[at], a_rest, b.prerelease[at], b_rest)
+  prove a.key()[start..] == label_key(a.prerelease[at]) + a_rest
+  prove b.key()[start..] == label_key(b.prerelease[at]) + b_rest
+  less_past(a.key(), b.key(), start)
+}
+
+// So 1.0-rc comes before 1.0-rc.1.
+pub proof fn more_labels_come_later(a: Version, b: Version) {
+  require a.numbers == b.numbers, 0 < a.prerelease.size < b.prerelease.size
+  require a.prerelease == b.prerelease[..a.prerelease.size]
+  claim a.is_before(b)
+
+  key_holds_label(b, a.prerelease.size)
+  less_past(a.key(), b.key(), a.key().size)
+}
+
+// The ledger finds a version by its key. So a yank counts for just the version that it names, and
+// no version is compared with another's digest.
+pub proof fn only_same_version_has_same_key(a: Version, b: Version) {
+  claim (a.key() == b.key()) == (a.numbers == b.numbers and a.prerelease == b.prerelease)
+
+  if a.numbers != b.numbers {
+    at = common_size(a.numbers, b.numbers)
+    if at < a.numbers.size and at < b.numbers.size {
+      digits_sort_by_value(a.numbers[at], b.numbers[at])
+    }
+
+    numbers_are_ordered(a, b, at)
+    numbers_are_ordered(b, a, at)
+  } else if a.prerelease != b.prerelease {
+    at = common_size(a.prerelease, b.prerelease)
+    if at < a.prerelease.size and at < b.prerelease.size {
+      labels_can_be_compared(a.prerelease[at], b.prerelease[at])
+    }
+
+    labels_are_ordered(a, b, at)
+    labels_are_ordered(b, a, at)
   }
 }
