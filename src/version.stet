@@ -20,27 +20,60 @@ pub type Version { pub readonly text: Text, numbers: List<Number>, prerelease: L
 
 // Returns none if `text` isn't a version. What follows a + is ignored.
 pub fn parse(text: Str) -> Version? {
+  claim (result is not none) == is_version(text)
+  claim if result is some(version) { version.text == text and version.is_read_from(text) }
+
   if text.size > max_bytes { return none }
   (ordered, build) = text.cut('+')
   (release, labels) = ordered.cut('-')
   if build is some(words) and not words.split('.').all(is_word) { return none }
 
   var numbers = List<Number>(), prerelease = List<Label>()
-  for digits in release.split('.') { numbers.push(try parse_number(digits)) }
-  while numbers.last() is some(last) and last.is_empty() { _ = numbers.pop() }
+  spec written = written_numbers(text)
+  for digits in release.split('.') {
+    invariant numbers.size <= written.size and _rest.remaining() == written[numbers.size..]
+    invariant every at, number in numbers {
+      is_digits(written[at]) and value_of_digits(number, 10) == value_of_digits(written[at], 10)
+    }
+
+    numbers.push(try parse_number(digits))
+  }
+
+  while numbers.last() is some(last) and last.is_empty() {
+    invariant numbers.size <= written.size
+    invariant every at, digits in written { value_of_digits(digits, 10) == number_at(numbers, at) }
+
+    _ = numbers.pop()
+  }
+
   if labels is some(dotted) {
-    for label in dotted.split('.') { prerelease.push(try parse_label(label)) }
+    spec words = written_labels(text)
+    for label in dotted.split('.') {
+      invariant prerelease.size <= words.size and _rest.remaining() == words[prerelease.size..]
+      invariant every at, each in prerelease {
+        is_label(words[at]) and each.is_read_from(words[at])
+      }
+
+      prerelease.push(try parse_label(label))
+    }
   }
 
   Version { text, numbers, prerelease }
 }
 
 fn parse_number(text: Str) -> Number? {
+  claim if text.size <= max_bytes { (result is not none) == is_digits(text) }
+  claim if result is some(number) { value_of_digits(number, 10) == value_of_digits(text, 10) }
+
   if text.is_empty() { return none }
+  proof leading_zeros_add_nothing(text, text.bytes.skip(0, "0"))
   Number.of(copy text.bytes[text.bytes.skip(0, "0")..])
 }
 
 fn parse_label(text: Str) -> Label? {
+  claim if text.size <= max_bytes { (result is not none) == is_label(text) }
+  claim if text.size <= max_bytes and result is some(label) { label.is_read_from(text) }
+
   if parse_number(text) is some(number) { return :number(number) }
   if is_word(text) { :word(copy text.bytes) } else { none }
 }
@@ -72,6 +105,50 @@ fn label_key(label: Label) -> List<u8> {
   match label {
     :number(number) => number_key(number)
     :word(word) => [word_tag] + word
+  }
+}
+
+// ## What a version's text means
+
+spec fn written_numbers(text: [u8]) -> [[u8]] { text.cut('+').0.cut('-').0.parts('.') }
+spec fn written_labels(text: [u8]) -> [[u8]] { dotted_parts(text.cut('+').0.cut('-').1) }
+
+spec fn dotted_parts(text: [u8]?) -> [[u8]] {
+  if text is some(dotted) { dotted.parts('.') } else { [] }
+}
+
+spec fn is_digits(text: [u8]) -> Bool {
+  text.size > 0 and every byte in text { byte is '0'..='9' }
+}
+
+spec fn is_label(text: [u8]) -> Bool {
+  text.size > 0 and every byte in text { byte is '0'..='9' | 'a'..='z' | 'A'..='Z' | '-' }
+}
+
+spec fn is_version(text: [u8]) -> Bool {
+  text.size <= 255
+    and (every digits in written_numbers(text) { is_digits(digits) })
+    and (every label in written_labels(text) { is_label(label) })
+    and (every label in dotted_parts(text.cut('+').1) { is_label(label) })
+}
+
+// A version goes on with zeros after its last number.
+spec fn number_at(numbers: [Number], at: Int) -> Int {
+  if 0 <= at < numbers.size { value_of_digits(numbers[at], 10) } else { 0 }
+}
+
+spec fn Version.is_read_from(self, text: [u8]) -> Bool {
+  (numbers, labels) = (written_numbers(text), written_labels(text))
+  @numbers.size <= numbers.size
+    and (every at, digits in numbers { value_of_digits(digits, 10) == number_at(@numbers, at) })
+    and @prerelease.size == labels.size
+    and (every at, label in @prerelease { label.is_read_from(labels[at]) })
+}
+
+spec fn Label.is_read_from(self, text: [u8]) -> Bool {
+  match self {
+    :number(number) => is_digits(text) and value_of_digits(number, 10) == value_of_digits(text, 10)
+    :word(word) => not is_digits(text) and word == text
   }
 }
 
@@ -177,5 +254,45 @@ pub proof fn only_same_version_has_same_key(a: Version, b: Version) {
 
     labels_are_ordered(a, b, at)
     labels_are_ordered(b, a, at)
+  }
+}
+
+spec fn written_number(text: [u8], at: Int) -> Int {
+  numbers = written_numbers(text)
+  if 0 <= at < numbers.size { value_of_digits(numbers[at], 10) } else { 0 }
+}
+
+spec fn is_same_label(a: [u8], b: [u8]) -> Bool {
+  if is_digits(a) and is_digits(b) {
+    value_of_digits(a, 10) == value_of_digits(b, 10)
+  } else {
+    a == b
+  }
+}
+
+// Two texts share a key exactly when they differ only in their builds, or in zeros that add
+// nothing.
+pub proof fn only_respellings_share_a_key(a: Version, a_text: [u8], b: Version, b_text: [u8]) {
+  require a.is_read_from(a_text), b.is_read_from(b_text)
+
+  spec count = max(written_numbers(a_text).size, written_numbers(b_text).size)
+  spec a_labels = written_labels(a_text)
+  spec b_labels = written_labels(b_text)
+  claim (a.key() == b.key())
+    == ((every at in 0..count { written_number(a_text, at) == written_number(b_text, at) })
+      and a_labels.size == b_labels.size
+      and every at, label in a_labels { is_same_label(label, b_labels[at]) })
+
+  only_same_version_has_same_key(a, b)
+  prove every at in 0..count {
+    written_number(a_text, at) == number_at(a.numbers, at)
+      and written_number(b_text, at) == number_at(b.numbers, at)
+  }
+
+  values_decide_numbers(a, b, count)
+  prove every at in 0..min(a_labels.size, b_labels.size) {
+    is_same_label(a_labels[at], b_labels[at]) == (a.prerelease[at] == b.prerelease[at])
+  } by {
+    texts_decide_label(a.prerelease[at], a_labels[at], b.prerelease[at], b_labels[at])
   }
 }

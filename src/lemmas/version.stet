@@ -126,3 +126,37 @@ proof fn digits_sort_by_value(a: Number, b: Number) {
     if a_front == b_front { less_past(a, b, a_front.size) } else { less_before(a, b, a_front.size) }
   }
 }
+
+proof fn leading_zeros_add_nothing(digits: [u8], zeros: Int) {
+  require 0 <= zeros <= digits.size, every at in 0..zeros { digits[at] == '0' }
+  claim value_of_digits(digits[zeros..], 10) == value_of_digits(digits, 10)
+  decreases digits.size
+
+  if digits.size > 0 {
+    leading_zeros_add_nothing(digits[..digits.size - 1], min(zeros, digits.size - 1))
+  }
+}
+
+proof fn values_decide_numbers(a: Version, b: Version, count: Int) {
+  require a.numbers.size <= count, b.numbers.size <= count
+  claim if (every at in 0..count { number_at(a.numbers, at) == number_at(b.numbers, at) }) {
+    a.numbers == b.numbers
+  }
+
+  if a.numbers.size != b.numbers.size {
+    longer = if a.numbers.size > b.numbers.size { a.numbers } else { b.numbers }
+    digits_sort_by_value(longer[longer.size - 1], [])
+    prove number_at(a.numbers, longer.size - 1) != number_at(b.numbers, longer.size - 1)
+  } else if a.numbers != b.numbers {
+    at = common_size(a.numbers, b.numbers)
+    digits_sort_by_value(a.numbers[at], b.numbers[at])
+    prove number_at(a.numbers, at) != number_at(b.numbers, at)
+  }
+}
+
+proof fn texts_decide_label(a: Label, a_text: [u8], b: Label, b_text: [u8]) {
+  require a.is_read_from(a_text), b.is_read_from(b_text)
+  claim is_same_label(a_text, b_text) == (a == b)
+
+  if a is :number(low) and b is :number(high) { digits_sort_by_value(low, high) }
+}
