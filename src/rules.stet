@@ -2,6 +2,8 @@
 // earlier entries have established.
 import ./version { Version }
 
+part lemmas/rules
+
 pub data Publication { position: Int, version: Version, digest: Text }
 
 // An entry of the log, without its package.
@@ -51,7 +53,7 @@ pub fn judge(new: Publication, history: History, highest: Publication?) -> Confl
   if new.version.is_before(top.version) { :regression(top) } else { none }
 }
 
-// ## What's proved of a whole log
+// ## What's proved of one version
 // In each of these, `events` is every earlier entry for one version of one package, in order.
 
 spec fn replay(events: [Event]) -> History {
@@ -120,13 +122,122 @@ pub proof fn no_swap_goes_unnoticed(events: [Event]) {
   }
 }
 
-proof fn replay_remembers(events: [Event], at: Size) {
-  claim replay(events).was_yanked == has_yank(events)
-  claim if at < events.size
-      and events[at] is :published(previous)
-      and only_yanks_from(events, at + 1) {
-    replay(events).latest == previous
+// ## What's proved of a whole package
+// In each of these, `log` is every earlier entry for one package, in order.
+
+spec fn is_about(event: Event, version: Version) -> Bool { event.version().key() == version.key() }
+
+// These three say what the ledger is to save and look up. It keeps a history for each key.
+spec fn events_of(log: [Event], version: Version) -> [Event] {
+  last = log.last() else return []
+  earlier = events_of(log[..log.size - 1], version)
+  if is_about(last, version) { earlier + [last] } else { earlier }
+}
+
+spec fn history_in(log: [Event], version: Version) -> History { replay(events_of(log, version)) }
+
+// Looks only at the versions of the first `count` entries.
+spec fn highest_in(log: [Event], count: Int) -> Publication? {
+  decreases count
+
+  if not 0 < count <= log.size { return none }
+  highest = highest_in(log, count - 1)
+  history = history_in(log, log[count - 1].version())
+  if not history.is_standing { return highest }
+  latest = history.latest else return highest
+  if highest is some(top) and latest.version.is_before(top.version) { top } else { latest }
+}
+
+spec fn verdict(log: [Event], new: Publication) -> Conflict? {
+  judge(new, history_in(log, new.version), highest_in(log, log.size))
+}
+
+// The rest speak only of the log's entries.
+spec fn was_published(log: [Event], version: Version) -> Bool {
+  any event in log { event is :published(_) and is_about(event, version) }
+}
+
+spec fn is_yanked_after(log: [Event], at: Int, version: Version) -> Bool {
+  any later in 0..log.size {
+    later > at and log[later] is :yanked(_) and is_about(log[later], version)
+  }
+}
+
+spec fn is_last_about(log: [Event], at: Int, version: Version) -> Bool {
+  0 <= at < log.size
+    and is_about(log[at], version)
+    and every later in at + 1..log.size { not is_about(log[later], version) }
+}
+
+// Is there a publication of something higher than `version` that no later entry has yanked?
+spec fn is_outranked(log: [Event], version: Version) -> Bool {
+  any at in 0..log.size {
+    log[at] is :published(higher)
+      and version.is_before(higher.version)
+      and not is_yanked_after(log, at, higher.version)
+  }
+}
+
+// A version stands exactly when it has a publication that no later entry has yanked.
+pub proof fn standing_rule(log: [Event], version: Version) {
+  claim history_in(log, version).is_standing == any at in 0..log.size {
+    log[at] is :published(_)
+      and is_about(log[at], version)
+      and not is_yanked_after(log, at, version)
   }
 
-  if not events.is_empty() { replay_remembers(events[..events.size - 1], at) }
+  last_entry_decides(log, version)
+}
+
+// A new version is flagged exactly when a higher one was published and hasn't been yanked since.
+// The finding names the highest of those, at its latest publication.
+pub proof fn regression_rule(log: [Event], new: Publication) {
+  require not was_published(log, new.version)
+  claim (verdict(log, new) is not none) == is_outranked(log, new.version)
+  claim if verdict(log, new) is some(conflict) {
+    conflict is :regression(named)
+      and new.version.is_before(named.version)
+      and not is_outranked(log, named.version)
+      and any at in 0..log.size {
+        log[at] == :published(named) and is_last_about(log, at, named.version)
+      }
+  }
+
+  last_entry_decides(log, new.version)
+  highest_is_highest(log, new.version)
+  if highest_in(log, log.size) is some(top) { highest_is_highest(log, top.version) }
+}
+
+// An honest maintainer is never accused: a release above all that came before isn't flagged,
+// whatever has been yanked.
+pub proof fn rising_release_is_never_flagged(log: [Event], new: Publication) {
+  require every event in log {
+    if event is :published(earlier) { earlier.version.is_before(new.version) }
+  }
+
+  claim verdict(log, new) is none
+
+  regression_rule(log, new)
+}
+
+// Versions never go back unnoticed: if nothing was yanked or flagged, then whatever comes after a
+// higher version had been published before it too.
+pub proof fn no_step_back_goes_unnoticed(log: [Event], high: Size, low: Size) {
+  require not has_yank(log)
+  require every at in 0..log.size {
+    if log[at] is :published(new) { verdict(log[..at], new) is none }
+  }
+
+  require high < low < log.size, log[low].version().is_before(log[high].version())
+  claim was_published(log[..high], log[low].version())
+  decreases low
+
+  if log[low] is :published(new) {
+    if was_published(log[..low], new.version) {
+      previous = last_about(log[..low], new.version)
+      if previous > high { no_step_back_goes_unnoticed(log, high, previous) }
+    } else {
+      regression_rule(log[..low], new)
+    }
+  }
 }

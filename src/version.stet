@@ -9,7 +9,7 @@ pub const max_bytes = 255
 type Number = List<u8>
   where it.size <= max_bytes and it.all(digit => '0' <= digit <= '9') and it.first() != some('0')
 
-type Word = List<u8> where not it.is_empty() and it.all(is_word_byte)
+type Word = List<u8> where 1 <= it.size <= max_bytes and it.all(is_word_byte)
 
 // One of the dotted parts of a pre-release, as "rc" and "1" are in 2.0-rc.1.
 type Label = number(Number) | word(Word)
@@ -17,6 +17,7 @@ type Label = number(Number) | word(Word)
 // `numbers` has no trailing zeros, so 1.0 and 1.0.0 differ only in their `text`.
 pub type Version { pub readonly text: Text, numbers: List<Number>, prerelease: List<Label> }
   claim if @numbers.last() is some(last) { not last.is_empty() }
+  claim @numbers.size <= max_bytes + 1, @prerelease.size <= max_bytes + 1
 
 // Returns none if `text` isn't a version. What follows a + is ignored.
 pub fn parse(text: Str) -> Version? {
@@ -71,8 +72,9 @@ fn parse_number(text: Str) -> Number? {
 }
 
 fn parse_label(text: Str) -> Label? {
-  claim if text.size <= max_bytes { (result is not none) == is_label(text) }
-  claim if text.size <= max_bytes and result is some(label) { label.is_read_from(text) }
+  require text.size <= max_bytes
+  claim (result is not none) == is_label(text)
+  claim if result is some(label) { label.is_read_from(text) }
 
   if parse_number(text) is some(number) { return :number(number) }
   if is_word(text) { :word(copy text.bytes) } else { none }
@@ -92,6 +94,8 @@ const word_tag: u8 = 4
 // Returns bytes that sort as the versions do, so that the database can order them too. Two versions
 // are the same if their keys are. Keys are saved, so changing them takes a migration.
 pub fn Version.key(self) -> List<u8> {
+  claim never panics
+
   var key = @numbers.flat_map(number_key)
   key.push(if @prerelease.is_empty() { release_tag } else { prerelease_tag })
   key + @prerelease.flat_map(label_key)
