@@ -19,7 +19,20 @@ pub fn cursor(edit tx: Tx) -> Cursor {
 // doesn't start at the cursor, as when another copy got there first, it does nothing and returns
 // false.
 pub fn examine_batch(edit tx: Tx, batch: Batch) -> Bool {
+  // The cursor moves once, over just the batch's positions.
+  claim move_cursor.calls.size == 1
+  claim before move_cursor(_, from, to) { from == batch.start and to == from + batch.entries.size }
+  claim if succeeds { move_cursor returned result }
+
+  // Each position that it passes is examined, once and in order, and no other is.
   claim before examine_entry(_, _) { move_cursor(from: batch.start) returned true }
+  claim before examine_entry(_, entry) {
+    entry.position == batch.start + examine_entry.calls.size
+      and entry == batch.entries[examine_entry.calls.size]
+  }
+
+  claim if succeeds and result { examine_entry.calls.size == batch.entries.size }
+  claim if succeeds { examine_entry never failed }
 
   if not move_cursor(edit tx, from: batch.start, to: batch.end()) { return false }
   for entry in batch.entries { examine_entry(edit tx, entry) }

@@ -11,6 +11,8 @@ pub type RequestsPerMinute = Int where 1 <= it <= 60_000
 
 // Requests are evenly spaced, so that they're within the limit however the log counts its minutes.
 pub fn LogServer.new(site: web.Site, limit: RequestsPerMinute) -> LogServer {
+  claim result.request_gap * limit >= 1m
+
   request_gap = Duration.from_ms(60_000.ceil_div(limit))
   max_rate = rate_limit.WindowLimit { n: 1, per: request_gap }
   LogServer { api: web.Client { site, max_rate, timeout: 30s }, request_gap }

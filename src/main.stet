@@ -10,9 +10,14 @@ import server/db { Db }
 import server/http
 import ./access
 import ./database
+import ./ledger
 import ./log_server { LogServer }
 import ./polling { Poller }
 import ./reports
+
+// The audit's tables are written only a whole batch at a time, by the job that fetched it.
+claim never uses Db.write except [ledger.examine_batch]
+claim never uses ledger.examine_batch except [polling.Poller.save]
 
 fn poller_from_settings() -> Poller {
   url = settings.url("LOG_URL") else fail config.invalid("LOG_URL", "it isn't set")

@@ -79,8 +79,19 @@ expect [0, 1, 2, 9, 10, 1_000_000].map(tries => limit_after(tries, 1000))
   == [1000, 500, 250, 2, 1, 1]
 
 fn Poller.save(self, edit tx: Tx, answer: Answer) {
+  // A batch that fails part way fails the job, so that nothing of it is committed.
+  claim if succeeds { ledger.examine_batch never failed }
+  claim if succeeds and answer is :batch(fetched) {
+    any ledger.examine_batch(_, examined) returned _ { examined == fetched }
+  }
+
+  // The chain of jobs neither ends nor forks, and leaves a gap between requests.
+  claim if succeeds { queue_next.calls.size == 1 }
+  claim before queue_next(_, wait, _) { wait >= @log.request_gap }
+
   match answer {
-    :pause(wait) => queue_next(edit tx, wait, "the log asked for a pause of {wait}")
+    :pause(wait) =>
+      queue_next(edit tx, max(@log.request_gap, wait), "the log asked for a pause of {wait}")
     :batch(batch) => {
       // Only an empty page shows that the log has ended, since it may limit a page's size itself.
       is_caught_up = ledger.examine_batch(edit tx, batch) and batch.entries.is_empty()
