@@ -47,13 +47,52 @@ fn move_cursor(edit tx: Tx, from: Int, to: Int) -> Bool {
 }
 
 fn examine_entry(edit tx: Tx, entry: Entry) {
+  // Both lookups see only what earlier entries saved.
+  claim before history_of(_, _, _) { save_history never called }
+  claim before highest_standing(_, _) { save_history never called }
+
+  // The entry is added to its own version's history, and to no other.
+  claim if succeeds {
+    save_history.calls.size == if entry.content is :unreadable(_) { 0 } else { 1 }
+  }
+
+  claim before save_history(_, package, version, saved) {
+    event_of(entry) is some((its_package, event))
+      and package == its_package
+      and version == event.version()
+      and last history_of(_, package, version) returned earlier
+      and saved == earlier.after(event)
+  }
+
+  // It has the finding that the rules call for, and no other.
+  claim save_finding.calls.size <= 1
+  claim if succeeds {
+    match entry.content {
+      :yank(_, _) => save_finding never called
+      :unreadable(detail) => any save_finding(_, saved) returned _ {
+        saved == Finding { position: entry.position, kind: :unreadable, detail }
+      }
+      :publish(package, version, digest) => {
+        new = Publication { position: entry.position, version, digest }
+        last history_of(_, package, version) returned history
+          and last highest_standing(_, package) returned highest
+          and match rules.judge(new, history, highest) {
+            none => save_finding never called
+            some(conflict) => any save_finding(_, saved) returned _ {
+              saved.reports(package, new, conflict)
+            }
+          }
+      }
+    }
+  }
+
   position = entry.position
   match entry.content {
     :publish(package, version, digest) => {
       new = Publication { position, version, digest }
       history = history_of(edit tx, package, version)
       if rules.judge(new, history, highest_standing(edit tx, package)) is some(conflict) {
-        tx.insert(Finding.rows(), Finding.of_conflict(package, new, conflict))
+        save_finding(edit tx, Finding.of_conflict(package, new, conflict))
       }
 
       save_history(edit tx, package, version, history.after(:published(new)))
@@ -62,8 +101,16 @@ fn examine_entry(edit tx: Tx, entry: Entry) {
       history = history_of(edit tx, package, version)
       save_history(edit tx, package, version, history.after(:yanked(version)))
     }
-    :unreadable(detail) =>
-      tx.insert(Finding.rows(), Finding { position, kind: :unreadable, detail })
+    :unreadable(detail) => save_finding(edit tx, Finding { position, kind: :unreadable, detail })
+  }
+}
+
+spec fn event_of(entry: Entry) -> (Text, rules.Event)? {
+  match entry.content {
+    :publish(package, version, digest) =>
+      (package, :published(Publication { position: entry.position, version, digest }))
+    :yank(package, version) => (package, :yanked(version))
+    :unreadable(_) => none
   }
 }
 
@@ -152,6 +199,25 @@ fn Finding.of_conflict(package: Str, new: Publication, conflict: Conflict) -> Fi
     earlier_digest: earlier.digest,
   }
 }
+
+spec fn Finding.reports(self, package: Text, new: Publication, conflict: Conflict) -> Bool {
+  @package == package
+    and @position == new.position
+    and @version == new.version.text
+    and @digest == new.digest
+    and match conflict {
+      :regression(earlier) => @kind == :regression and @names_earlier(earlier)
+      :changed_digest(earlier) => @kind == :changed_digest and @names_earlier(earlier)
+    }
+}
+
+spec fn Finding.names_earlier(self, earlier: Publication) -> Bool {
+  @earlier_position == earlier.position
+    and @earlier_version == earlier.version.text
+    and @earlier_digest == earlier.digest
+}
+
+fn save_finding(edit tx: Tx, finding: Finding) { tx.insert(Finding.rows(), finding) }
 
 // Returns up to `limit` of the findings at positions from `start` up to `end`, in the log's order.
 pub fn findings(start: Int, end: Int, limit: Int) -> List<Finding> {
