@@ -70,5 +70,7 @@ pub Migrations is db.Schema {
       "exists (select 1 from log_cursor where next_position > new.position)",
     ),
     jobs_sql.create_calls_table,
+    db_rules.on_update("finding_is_never_changed", "finding", "false"),
+    db_rules.on_delete("finding_is_never_withdrawn", "finding", "false"),
   ]
 }

@@ -152,6 +152,26 @@ test "the database refuses a finding without its cursor, and a cursor that goes 
   })
 }
 
+test "the database refuses to repeat, change or withdraw a finding" {
+  test_db.connect(connection => with db.Pool = db.new_pool(), db.Db = connection {
+    expect db.transaction(tx => examine_batch(edit tx, batch_of(["a 1 x", "a 1 y"], 0, 2)))
+    expect db.transaction(tx => save_finding(edit tx, Finding {
+      position: 1,
+      kind: :unreadable,
+    })) fails error.Error { status: 409, .. }
+
+    expect db.transaction(
+      tx => tx.execute("update {Finding.rows()} set kind = 'regression'")
+    ) fails error.Error { status: 500, .. }
+    expect db.transaction(tx => tx.execute("delete from {Finding.rows()}")) fails error.Error {
+      status: 500,
+      ..,
+    }
+
+    expect saved_findings() == ["1 changed_digest 0"]
+  })
+}
+
 // ## A plain model, which rereads the whole log at each entry
 
 type Package = a | b
