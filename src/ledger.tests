@@ -56,6 +56,36 @@ test "yanking the higher versions explains a regression, until one is published 
   )
 }
 
+// The proofs say how keys sort, but it's Postgres that picks the highest.
+test "the database finds the highest version, whatever the size and shape of its key" {
+  ascending: List<Text> = [
+    "1-2",
+    "1-10",
+    "1--",
+    "1-Z",
+    "1-a",
+    "1-a.0",
+    "1-a.a",
+    "1-aa",
+    "1",
+    "1.0.1",
+    "1.9",
+    "1.10",
+    "9".repeat(127),
+    "1".repeat(128),
+    "1".repeat(255),
+  ]
+
+  var log = ascending.map(version => "a {version} x"), expected = List<Text>()
+  for at in List.filled_by(ascending.size, at => at).reversed() {
+    expected.push("{log.size} regression {at}")
+    log.push("a 0.{at} x")
+    log.push("a {ascending[at]}")
+  }
+
+  check_audit(log, expected)
+}
+
 test "only an earlier yank of that exact version explains a changed digest" {
   check_audit(
     ["a 1.1 x", "a 1.10", "a 1.1-rc", "b 1.1", "a 1.1 y", "a 1.1", "a 1.1 z"],

@@ -359,6 +359,15 @@ test "what a maintainer wrote can't run as a formula, or break out of its cell" 
   })
 }
 
+test "a name or a digest that looks like a number stays as it was written" {
+  Peers.entries = ["007 1 00123", "007 1 1e5"]
+  with_server(() => {
+    expect catches_up(10s)
+    expect downloaded_rows().map(row => row.join("|"))
+      == ["changed_digest|'007|1|1|'1e5|0|1|'00123|"]
+  })
+}
+
 test "a name that isn't valid text is reported, and the audit gets past it" {
   Peers.entries = ["a 1 x", "{not_text} 1 x", "a 1 y"]
   with_server(() => {
