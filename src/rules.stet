@@ -186,6 +186,7 @@ pub proof fn standing_rule(log: [Event], version: Version) {
       and not is_yanked_after(log, at, version)
   }
 
+  // Both sides hold just when the version's last entry is a publication.
   last_entry_decides(log, version)
 }
 

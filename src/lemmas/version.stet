@@ -58,32 +58,15 @@ proof fn labels_can_be_compared(a: Label, b: Label) {
 
 proof fn labels_begin_with_tag(labels: [Label]) {
   claim labels.flat_map(label_key).size == 0 or labels.flat_map(label_key)[0] <= word_tag
-
-  if labels.size > 0 {
-    prove labels == [labels[0]] + labels[1..]
-    flat_map_join([labels[0]], labels[1..], label_key)
-  }
 }
 
 proof fn label_keys_sort(a: Label, a_rest: [u8], b: Label, b_rest: [u8]) {
   require label_is_before(a, b), a_rest.size == 0 or a_rest[0] <= word_tag
   claim (label_key(a) + a_rest).less(label_key(b) + b_rest)
 
-  (a_bytes, b_bytes) = (label_key(a) + a_rest, label_key(b) + b_rest)
-  less_past(a_bytes, b_bytes, 0)
-  if a is :number(low) and b is :number(high) {
-    digits_sort_by_value(low, high)
-    less_past(a_bytes, b_bytes, 1)
-    if low.size == high.size {
-      less_past(a_bytes, b_bytes, 2)
-      less_before(a_bytes[2..], b_bytes[2..], low.size)
-    }
-  }
-
+  if a is :number(low) and b is :number(high) { digits_sort_by_value(low, high) }
   if a is :word(low) and b is :word(high) {
-    at = common_size(low, high)
-    less_past(low, high, at)
-    less_past(a_bytes, b_bytes, at + 1)
+    less_past(label_key(a) + a_rest, label_key(b) + b_rest, common_size(low, high) + 1)
   }
 }
 
@@ -100,7 +83,6 @@ proof fn key_holds_label(version: Version, at: Size) {
 
   prove labels == labels[..at] + [labels[at]] + labels[at + 1..]
   flat_map_join(labels[..at] + [labels[at]], labels[at + 1..], label_key)
-  flat_map_join(labels[..at], [labels[at]], label_key)
 }
 
 proof fn key_holds_number(version: Version, at: Size) {
@@ -146,11 +128,9 @@ proof fn values_decide_numbers(a: Version, b: Version, count: Int) {
   if a.numbers.size != b.numbers.size {
     longer = if a.numbers.size > b.numbers.size { a.numbers } else { b.numbers }
     digits_sort_by_value(longer[longer.size - 1], [])
-    prove number_at(a.numbers, longer.size - 1) != number_at(b.numbers, longer.size - 1)
   } else if a.numbers != b.numbers {
     at = common_size(a.numbers, b.numbers)
     digits_sort_by_value(a.numbers[at], b.numbers[at])
-    prove number_at(a.numbers, at) != number_at(b.numbers, at)
   }
 }
 
