@@ -19,6 +19,11 @@ import ./reports
 claim never uses Db.write except [ledger.examine_batch]
 claim never uses ledger.examine_batch except [polling.Poller.save]
 
+// Every route but the health check needs the token, and none of them changes anything.
+claim before http.Router.adds(_, route, _) {
+  not route.writes and (route.entry is :credential or route.text == "GET /healthz")
+}
+
 fn poller_from_settings() -> Poller {
   url = settings.url("LOG_URL") else fail config.invalid("LOG_URL", "it isn't set")
   per_minute = settings.int("LOG_REQUESTS_PER_MINUTE", min: 1, max: 60_000) else 60
@@ -30,11 +35,6 @@ fn poller_from_settings() -> Poller {
 }
 
 fn add_routes(edit router: http.Router<Text>, poller: Poller) {
-  // Every route but the health check needs the token, and none of them changes anything.
-  claim before http.Router.adds(_, route, _) {
-    not route.writes and (route.entry is :credential or route.text == "GET /healthz")
-  }
-
   reports.add_routes(edit router)
   router.background(() => poller.run())
   router.health("/healthz", () => true)
