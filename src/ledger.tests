@@ -182,6 +182,19 @@ test "the database refuses a finding without its cursor, and a cursor that goes 
   })
 }
 
+test "the database refuses a conflict that doesn't name both entries" {
+  test_db.connect(connection => with db.Pool = db.new_pool(), db.Db = connection {
+    expect db.transaction(tx => move_cursor(edit tx, 0, 2))
+    one_sided = Finding { position: 1, kind: :regression, package: "a", version: "1", digest: "x" }
+    expect db.transaction(tx => save_finding(edit tx, one_sided)) fails error.Error {
+      cause: :constraint("names_both_entries"),
+      ..,
+    }
+
+    expect saved_findings().is_empty()
+  })
+}
+
 test "the database refuses to repeat, change or withdraw a finding" {
   test_db.connect(connection => with db.Pool = db.new_pool(), db.Db = connection {
     expect db.transaction(tx => examine_batch(edit tx, batch_of(["a 1 x", "a 1 y"], 0, 2)))
