@@ -5,6 +5,7 @@
 - **Is going back to an old digest a change?** A digest is compared with that of the version's latest publication. So A, B, B has one finding, and A, B, A has two.
 - **Is a backport a regression?** Here it is: 1.9.1 is flagged if 2.0 is already out and isn't yanked.
 - **Are 1.0 and 1.0.0 the same version?** Here they are, and so are 1.00 and 1.0+build5, since the order can't tell them apart. So respelling a version doesn't hide a changed digest, and a yank of one spelling counts for all.
+- **Should the audit ever skip a position?** Here it never does. So if the log keeps serving an entry that's over 16 MiB by itself, has no position or isn't JSON, the audit waits there until the log mends it, and `/status` says why.
 
 ## Rules that must always hold
 1. Any two versions can be compared, and the order never contradicts itself. Numbers compare as numbers, so 1.10 follows 1.9, and a pre-release comes before its release.
