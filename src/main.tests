@@ -221,6 +221,15 @@ test "if large pages keep breaking off, it gets through in smaller ones" {
   })
 }
 
+test "a batch that would take over 30 seconds to save doesn't stop the audit" {
+  Peers.entries = List.filled_by(100, at => "a 1.{at} x")
+  with_server(() => {
+    set_peer("sql", :slow(200ms))
+    wait(2m)
+    expect next_position() == 100
+  })
+}
+
 test "the request limit holds through failures and restarts" {
   Peers.entries = story
   Peers.breaks_after = 1
