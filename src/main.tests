@@ -230,6 +230,31 @@ test "a batch that would take over 30 seconds to save doesn't stop the audit" {
   })
 }
 
+test "however slow the database and large the batch, the audit gets through with every finding" {
+  set_time_limit(120s)
+  var expected = List<Text>()
+  for package in 0..15 {
+    at = Peers.entries.size
+    for entry in story { Peers.entries.push("{package}{entry}") }
+    Peers.entries.push("?")
+    expected.append([
+      "{at + 1} regression {at}",
+      "{at + 2} changed_digest {at}",
+      "{at + 5} changed_digest {at + 1}",
+      "{at + 6} unreadable",
+    ])
+  }
+
+  delay = each(20ms, 200ms, 1s)
+  with_server(["BATCH_SIZE={each(25, 1000)}"], () => {
+    set_peer("sql", :slow(delay))
+    wait(10s + delay * 500)
+    expect next_position() == Peers.entries.size
+    set_peer("sql", :ok)
+    expect saved_findings() == expected and queued_jobs() == 1
+  })
+}
+
 test "the request limit holds through failures and restarts" {
   Peers.entries = story
   Peers.breaks_after = 1
