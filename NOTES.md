@@ -24,6 +24,7 @@
 - Publishing a yanked version again restores it, so lower ones are regressions once more.
 - A finding is never changed or withdrawn, even by a later yank.
 - A reply that's an error, is cut off, is over 16 MiB, isn't JSON (bad bytes or a NUL inside a string aside), or has an entry out of place or with no position, saves nothing. It's retried for ever, with waits that double up to 5 minutes, or as long as `Retry-After` asks, up to a day. Each retry asks for half as many entries, down to one.
+- A batch has 10 seconds in which to be examined. If the database is too slow for that, the entries examined so far are saved, and the rest are fetched again.
 - After a crash in the middle of a batch, polling resumes within about 20 seconds plus two gaps between requests.
 - A new `POLL_INTERVAL` applies once the poll that's already queued has run.
 - The log is trusted to be append-only, so a position isn't read again once it's examined. To audit another log, use another database.

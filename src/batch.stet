@@ -14,9 +14,6 @@ pub data Entry { position: Int, content: Content }
 pub type Batch { pub readonly start: Int, pub readonly entries: List<Entry> }
   claim every at, entry in @entries { entry.position == @start + at }
 
-// Returns the position at which the next batch starts.
-pub fn Batch.end(self) -> Int { @start + @entries.size }
-
 pub type BadPage = malformed(json.Error) | out_of_place(expected: Int, found: Int)
 
 data Page is Json { entries: List<json.RawJson> }

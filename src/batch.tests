@@ -16,10 +16,10 @@ test "a page has publications and yanks" {
     Entry { position: 7, content: :publish("left-pad", released, "d") },
     Entry { position: 8, content: :yank("left-pad", released) },
   ]
-  expect batch.end() == 9
+  expect batch.start == 7
 }
 
-expect parse(7, page([])).end() == 7
+expect parse(7, page([])) is Batch { start: 7, entries: [] }
 
 test "a page that skips, repeats or reorders a position is refused" {
   (seven, eight, nine) = (`{"position":7}`, `{"position":8}`, `{"position":9}`)

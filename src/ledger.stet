@@ -15,33 +15,65 @@ pub fn cursor(edit tx: Tx) -> Cursor {
   row.required(tx.one<Cursor>("select next_position, polled_at from {Cursor.rows()}"))
 }
 
-// Examines the batch's entries in order, and moves the cursor past them, all in `tx`. If the batch
-// doesn't start at the cursor, as when another copy got there first, it does nothing and returns
-// false.
-pub fn examine_batch(edit tx: Tx, batch: Batch) -> Bool {
-  // The cursor moves once, over just the batch's positions.
-  claim move_cursor.calls.size == 1
-  claim before move_cursor(_, from, to) { from == batch.start and to == from + batch.entries.size }
-  claim if succeeds { move_cursor returned result }
+// The queue gives a save 30 seconds, and retries one that needs longer for ever, with the same
+// batch. So this leaves time for the entry that's under way, and for the commit.
+const time_per_batch = 10s
 
-  // Each position that it passes is examined, once and in order, and no other is.
-  claim before examine_entry(_, _) { move_cursor(from: batch.start) returned true }
+// Examines the batch's entries in order until its time is up, and moves the cursor past those, all
+// in `tx`. The next job fetches the rest again. If the batch doesn't start at the cursor, as when
+// another copy got there first, it does nothing and returns false.
+pub fn examine_batch(edit tx: Tx, batch: Batch) -> Bool {
+  // Entries are examined from the cursor on, once each and in order.
+  claim lock_cursor.calls.size == 1
+  claim if succeeds {
+    any lock_cursor(_) returned at { result == (at == batch.start) }
+  }
+
   claim before examine_entry(_, entry) {
-    entry.position == batch.start + examine_entry.calls.size
+    lock_cursor(_) returned batch.start
+      and move_cursor never called
+      and entry.position == batch.start + examine_entry.calls.size
       and entry == batch.entries[examine_entry.calls.size]
   }
 
-  claim if succeeds and result { examine_entry.calls.size == batch.entries.size }
   claim if succeeds { examine_entry never failed }
 
-  if not move_cursor(edit tx, from: batch.start, to: batch.end()) { return false }
-  for entry in batch.entries { examine_entry(edit tx, entry) }
+  // Then the cursor moves once, over just those.
+  claim if succeeds {
+    move_cursor.calls.size == if result { 1 } else { 0 }
+  }
+
+  claim before move_cursor(_, from, to) {
+    from == batch.start and to == from + examine_entry.calls.size
+  }
+
+  // It only stops early if its time is up, and even then the audit has moved on.
+  claim if succeeds and result and examine_entry.calls.size != batch.entries.size {
+    examine_entry.calls.size > 0 and is_time_up returned true
+  }
+
+  began = Clock.monotonic()
+  if lock_cursor(edit tx) != batch.start { return false }
+  var end = batch.start
+  for entry in batch.entries {
+    examine_entry(edit tx, entry)
+    end += 1
+    if is_time_up(began) { break }
+  }
+
+  move_cursor(edit tx, from: batch.start, to: end)
   true
 }
 
-// This also locks the cursor until the commit, so batches take turns.
-fn move_cursor(edit tx: Tx, from: Int, to: Int) -> Bool {
-  1 == tx.execute_and_count("""
+fn is_time_up(began: MonotonicTime) -> Bool { Clock.monotonic() - began >= time_per_batch }
+
+// Returns the cursor's position. It's locked until the commit, so batches take turns.
+fn lock_cursor(edit tx: Tx) -> Int {
+  row.required(tx.one<Int>("select next_position from {Cursor.rows()} for update"))
+}
+
+fn move_cursor(edit tx: Tx, from: Int, to: Int) {
+  tx.must_change("""
     update {Cursor.rows()} set next_position = {to}, polled_at = now() where next_position = {from}
     """)
 }

@@ -176,7 +176,7 @@ test "the database refuses a finding without its cursor, and a cursor that goes 
   test_db.connect(connection => with db.Pool = db.new_pool(), db.Db = connection {
     early = Entry { position: 0, content: :unreadable("") }
     expect db.transaction(tx => examine_entry(edit tx, early)) fails error.Error { status: 500, .. }
-    expect db.transaction(tx => move_cursor(edit tx, 0, 2))
+    db.transaction(tx => move_cursor(edit tx, 0, 2))
     expect db.transaction(tx => move_cursor(edit tx, 2, 1)) fails error.Error { status: 500, .. }
     expect saved_cursor() == 2 and saved_findings().is_empty()
   })
@@ -184,7 +184,7 @@ test "the database refuses a finding without its cursor, and a cursor that goes 
 
 test "the database refuses a conflict that doesn't name both entries" {
   test_db.connect(connection => with db.Pool = db.new_pool(), db.Db = connection {
-    expect db.transaction(tx => move_cursor(edit tx, 0, 2))
+    db.transaction(tx => move_cursor(edit tx, 0, 2))
     one_sided = Finding { position: 1, kind: :regression, package: "a", version: "1", digest: "x" }
     expect db.transaction(tx => save_finding(edit tx, one_sided)) fails error.Error {
       cause: :constraint("names_both_entries"),

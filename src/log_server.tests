@@ -10,6 +10,8 @@ const page: Str = `{"entries":[{"position":4,"kind":"yank","package":"a","versio
 // `ends` has where each fetch's batch ended, or none if it failed.
 data Run { ends: List<Int?>, requests: List<Text>, times_ms: List<Int> }
 
+fn end_of(batch: Batch) -> Int { batch.start + batch.entries.size }
+
 // Fetches from position 4 once for each of `replies`, with no pause of its own.
 fn fetch_each(replies: [List<Step>], limit: RequestsPerMinute = 600) -> Run {
   log = LogServer.new(web.site("http://log:80/v1"), limit)
@@ -23,7 +25,7 @@ fn fetch_each(replies: [List<Step>], limit: RequestsPerMinute = 600) -> Run {
       times_ms.push(event.at_ms)
       copy replies[requests.size - 1]
     },
-    () => replies.map(_ => some(log.fetch(4, 50).end()) catch _ { none }),
+    () => replies.map(_ => some(end_of(log.fetch(4, 50))) catch _ { none }),
   )
 
   expect outcome.unfinished_steps.is_empty()
