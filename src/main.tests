@@ -1,6 +1,7 @@
 // These tests run the real server beside an empty database, on a simulated network and clock.
 import csv
 import keys { FakeKeys }
+import sql
 import server/db { Schema }
 import server/scenarios {
   FakeResponse, PeerRequest, Peers, TestClient, anonymous, as_user, becomes_true, consistently,
@@ -338,6 +339,33 @@ test "retries wait twice as long each time, up to 5 minutes" {
     for i, least in [1m, 2m, 4m, 5m, 5m] {
       expect least <= Peers.asked_at[i + 1] - Peers.asked_at[i] <= least + 2s
     }
+  })
+}
+
+// Statements find these functions before Postgres's own, so the database's clock is `ahead` of the
+// server's.
+fn with_clocks_apart(ahead: Duration, settings: [Str], scene: fn()) {
+  clock: Sql = """
+    create function public.now() returns timestamptz language sql stable
+      as 'select pg_catalog.now() + current_setting(''test.ahead'')::interval';
+    create function public.clock_timestamp() returns timestamptz language sql
+      as 'select pg_catalog.clock_timestamp() + current_setting(''test.ahead'')::interval'
+    """
+
+  options = "-c search_path=public,pg_catalog -c test.ahead={ahead.seconds()}s".percent_encode()
+  database_url = "DATABASE_URL={test_db.url}&options={options}"
+  log_url = "LOG_URL={peer_address("log")}"
+  all_settings = [database_url[..], log_url[..]] + settings
+  test_db.run(main, database.Migrations.steps, settings: all_settings, inserts: [clock], scene)
+}
+
+test "the request limit holds through a restart if the database's clock is 10 seconds ahead" {
+  with_clocks_apart(10s, ["LOG_REQUESTS_PER_MINUTE=2", "POLL_INTERVAL=1s"], () => {
+    expect becomes_true(5s, () => Peers.asked_at.size == 1)
+    scenarios.send_sigterm()
+    start([])
+    expect becomes_true(2m, () => Peers.asked_at.size == 2)
+    expect Peers.asked_at[1] - Peers.asked_at[0] >= 30s
   })
 }
 
