@@ -369,6 +369,25 @@ test "the request limit holds through a restart if the database's clock is 10 se
   })
 }
 
+test "every wait between requests is as long as it should be, whatever the database's clock says" {
+  set_time_limit(120s)
+  expected = each(30s, 2m, 10m)  // These are after a page of entries, an empty one and a refusal.
+  if expected == 30s { Peers.entries = story }
+  if expected == 10m { Peers.retry_after = "600" }
+  with_clocks_apart(
+    each(-1h, -10s, 10s, 1h),
+    ["LOG_REQUESTS_PER_MINUTE=2", "POLL_INTERVAL=2m"],
+    () => {
+      wait(2s)
+      kill()  // The next process doesn't know when this one asked.
+      start([])
+      wait(expected, jumps: 10)
+      expect becomes_true(5s, () => Peers.asked_at.size == 2)
+      expect expected <= Peers.asked_at[1] - Peers.asked_at[0] <= expected + 5s
+    },
+  )
+}
+
 // This runs many times, each with another crash, lost reply or outage of the log or the database.
 test "whatever fails, each position is examined once" {
   set_time_limit(5m)
