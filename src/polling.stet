@@ -3,6 +3,7 @@
 import server/db { Tx }
 import server/jobs
 import server/jobs_sql
+import server/row
 import ./batch { Batch }
 import ./ledger
 import ./log_server { LogServer }
@@ -53,7 +54,9 @@ pub fn last_error(edit tx: Tx) -> Text? {
 }
 
 fn queue_next(edit tx: Tx, wait: Duration, reason: Str = "") {
-  Batches {}.add(edit tx, owner, copy reason, at: Clock.now() + wait)
+  // The queue goes by the database's clock, which may differ from this machine's.
+  now = row.required(tx.one<Moment>("select clock_timestamp()"))
+  Batches {}.add(edit tx, owner, copy reason, at: now + wait)
 }
 
 fn Poller.fetch(self, earlier_tries: Int) -> Answer {
