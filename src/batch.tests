@@ -97,6 +97,12 @@ test "bytes that aren't valid text, or a NUL, spoil only their own entry" {
   }
 }
 
+test "a tab that isn't escaped spoils only its own entry" {
+  body = page_with_bytes(`"kind":"yank","version":"1","package":"a`, "\t", `"`)
+  contents = parse(0, body).entries.map(entry => entry.content)
+  expect contents is [:yank("é", _), :unreadable(_), :yank("é", _)]
+}
+
 test "bad bytes in a member that the audit doesn't read are ignored" {
   body = page_with_bytes(`"kind":"yank","package":"a","version":"1","by":"`, [0xff, 0], `"`)
   expect parse(0, body).entries[1].content is :yank("a", _)
