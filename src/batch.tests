@@ -103,6 +103,24 @@ test "a tab that isn't escaped spoils only its own entry" {
   expect contents is [:yank("é", _), :unreadable(_), :yank("é", _)]
 }
 
+test "no bytes in a name hold up the page, if its quotes and backslashes are escaped" (
+  name: List<u8>,
+) {
+  escaped = name.replace(`\`, `\\`).replace(`"`, `\"`)
+
+  // Outside a string, a tab or a line ending is only space.
+  body = page_with_bytes("\r\n\t" + `"kind":"yank","version":"1","package":"`, escaped, "\"\n")
+  contents = parse(0, body).entries.map(entry => entry.content)
+  expect contents is [:yank("é", _), _, :yank("é", _)]
+  if name.utf8() is some(text)
+      and 1 <= text.size <= 1000
+      and text.chars.all(c => Int(c) is not (0..=31 | 0xfffd)) {
+    expect contents[1] is :yank(package, _) and package == text
+  } else {
+    expect contents[1] is :unreadable(detail) and not detail.has('\0')
+  }
+}
+
 test "bad bytes in a member that the audit doesn't read are ignored" {
   body = page_with_bytes(`"kind":"yank","package":"a","version":"1","by":"`, [0xff, 0], `"`)
   expect parse(0, body).entries[1].content is :yank("a", _)
