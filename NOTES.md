@@ -18,12 +18,12 @@
 
 ## Other rules
 - A version is one or more dotted numbers, then perhaps a `-pre.release` and a `+build`, in up to 255 bytes. Pre-releases are ordered as in Semantic Versioning. There's no leading `v`.
-- A package's name and a digest are each 1 to 1000 bytes of valid text with no NUL, and are compared exactly, including their case. U+FFFD counts as invalid, since that's how a bad byte is read, and how a finding shows it.
+- A package's name and a digest are each 1 to 1000 bytes of valid text with no NUL, and are compared exactly, including their case. U+FFFD counts as invalid, since that's how a bad byte or an unescaped control byte is read, and how a finding shows it.
 - An entry that breaks either of those rules, or has an unknown kind, is `unreadable`. It establishes nothing, and its finding has only its position, the reason and its first 1000 bytes.
 - An entry has at most one finding. Only a version's first publication can be a regression, and it names the latest publication of the highest version that isn't yanked.
 - Publishing a yanked version again restores it, so lower ones are regressions once more.
 - A finding is never changed or withdrawn, even by a later yank.
-- A reply that's an error, is cut off, is over 16 MiB, isn't JSON (bad bytes or a NUL inside a string aside), or has an entry out of place or with no position, saves nothing. It's retried for ever, with waits that double up to 5 minutes, or as long as `Retry-After` asks, up to a day. Each retry asks for half as many entries, down to one.
+- A reply that's an error, is cut off, is over 16 MiB, isn't JSON (bad bytes or unescaped control bytes inside a string aside), or has an entry out of place or with no position, saves nothing. It's retried for ever, with waits that double up to 5 minutes, or as long as `Retry-After` asks, up to a day. Each retry asks for half as many entries, down to one.
 - A batch has 10 seconds in which to be examined. If the database is too slow for that, the entries examined so far are saved, and the rest are fetched again.
 - After a crash in the middle of a batch, polling resumes within about 20 seconds plus two gaps between requests.
 - A new `POLL_INTERVAL` applies once the poll that's already queued has run.

@@ -35,9 +35,18 @@ pub fn parse(start: Int, body: [u8]) -> Batch fails BadPage {
   Batch { start, entries }
 }
 
-// The JSON reader would refuse a whole page for one NUL, or one byte that isn't UTF-8. As U+FFFD,
-// such a byte spoils only the string that it's in.
-fn mark_bad_bytes(body: [u8]) -> Text { body.utf8_lossy().replace("\0", "\u{fffd}") }
+// The JSON reader would refuse a whole page for one control byte in a string, or one byte that
+// isn't UTF-8. As U+FFFD, such a byte spoils only the string that it's in.
+fn mark_bad_bytes(body: [u8]) -> Text {
+  var marked = List<u8>(), is_in_string = false, is_escaped = false
+  for byte in body {
+    if is_in_string and byte < ' ' { marked.extend("\u{fffd}") } else { marked.push(byte) }
+    if byte == '"' and not is_escaped { is_in_string = not is_in_string }
+    is_escaped = byte == '\\' and not is_escaped
+  }
+
+  marked.utf8_lossy()
+}
 
 // Postgres can't store a NUL, or index a text of any size. U+FFFD is what any bad byte or broken
 // escape is read as, so two names that have it could differ in the log and still be equal here.
