@@ -2,10 +2,12 @@
 
 ## Open questions
 - **Does one yank excuse every later change of a version's digest?** SPEC.md says that a change is flagged "unless a yank of that exact version appears at an earlier log position", and the program follows that to the letter. So once a version has been yanked, even before it was first published, its digest can change any number of times with no finding. It would be safer if each yank excused only the next publication.
-- **Is going back to an old digest a change?** A digest is compared with that of the version's latest publication. So A, B, B has one finding, and A, B, A has two.
+- **Is going back to an old digest a change?** A digest is compared with that of the version's latest publication. So A, B, B has one finding, and A, B, A has two, though SPEC.md says that republishing the same digest is never flagged.
 - **Is a backport a regression?** Here it is: 1.9.1 is flagged if 2.0 is already out and isn't yanked.
-- **Are 1.0 and 1.0.0 the same version?** Here they are, and so are 1.00 and 1.0+build5, since the order can't tell them apart. So respelling a version doesn't hide a changed digest, and a yank of one spelling counts for all.
-- **Should the audit ever skip a position?** Here it never does. So if the log keeps serving an entry that's over 16 MiB by itself, has no position or isn't JSON, the audit waits there until the log mends it, and `/status` says why.
+- **Are 1.0 and 1.0.0 the same version?** Here they are, and so are 1.00 and 1.0+build5, since the order can't tell them apart. So respelling a version doesn't hide a changed digest, and a yank of one spelling counts for all. But two honest builds, 1.0+linux and 1.0+mac, are flagged for having different digests, and yanking one excuses a change to the other, though SPEC.md says "that exact version".
+- **Should the audit ever skip a position?** Here it never does. So if the log keeps serving an entry that's over 16 MiB by itself, hasn't exactly one position that's a whole number, or isn't JSON, the audit waits there until the log mends it, and `/status` says why.
+- **Should the audit notice a log that's rewritten or cut short?** Here the log is trusted to be append-only, so a position isn't read again once it's examined. If the log loses entries, or `LOG_URL` is pointed at another, `/status` looks healthy, and whatever takes the old positions is never examined. Reading the last entry again with each page would catch most of that.
+- **Should `/status` raise an alarm when nothing can be saved?** If the database answers but won't take a batch, as when someone holds a lock on the cursor, the batch waits for it. `last_error` stays null, and only `polled_at` and the server's log show it.
 
 ## Rules that must always hold
 1. Any two versions can be compared, and the order never contradicts itself. Numbers compare as numbers, so 1.10 follows 1.9, and a pre-release comes before its release.
@@ -27,5 +29,5 @@
 - A batch has 10 seconds in which to be examined. If the database is too slow for that, the entries examined so far are saved, and the rest are fetched again.
 - After a crash in the middle of a batch, polling resumes within about 20 seconds plus two gaps between requests.
 - A new `POLL_INTERVAL` applies once the poll that's already queued has run.
-- The log is trusted to be append-only, so a position isn't read again once it's examined. To audit another log, use another database.
-- In the spreadsheet, a `'` comes before a version such as 1.10, and before any cell that a spreadsheet would run as a formula or change as a number.
+- To audit another log, use another database.
+- In the spreadsheet, a `'` comes before a version such as 1.10, and before any cell that a spreadsheet would run as a formula or change as a number. One also comes before what could start a formula after a comma, a semicolon, a tab or a line ending inside a cell.
