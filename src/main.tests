@@ -1,5 +1,6 @@
 // These tests run the real server beside an empty database, on a simulated network and clock.
 import csv
+import json
 import keys { FakeKeys }
 import sql
 import server/db { Schema }
@@ -399,6 +400,52 @@ test "whatever fails, each position is examined once" {
 
     expect catches_up(10m)
     expect saved_findings() == story_findings and queued_jobs() == 1
+  })
+}
+
+// ## A log that changes
+
+fn last_error() -> Text? {
+  json.decode<Text?>(auditor().get("/status").json_at("last_error"))
+}
+
+fn polled_at() -> Text { auditor().get("/status").text_at("polled_at") }
+
+fn reports_change_at(position: Int) -> Bool {
+  last_error() is some(text) and text.contains("the log has changed at position {position}")
+}
+
+test "a log that's cut short and grows again stops the audit, until it has the entry again" {
+  set_time_limit(120s)
+  Peers.entries = ["pad 1.0 A", "pad 2.0 B", "pad 3.0 C"]
+  with_server(["POLL_INTERVAL=10s"], () => {
+    wait(5s)
+    expect next_position() == 3 and last_error() is none and saved_findings().is_empty()
+    last_good_poll = polled_at()
+
+    Peers.entries.truncate(2)
+    wait(10s)
+    expect reports_change_at(2) and next_position() == 3
+
+    kill()
+    Peers.entries.append(["pad 1.0 X", "pad 4.0 D"])
+    asked = Peers.asked_at.size
+    start([])
+    expect consistently(1m, () => reports_change_at(2) and next_position() == 3)
+    expect Peers.asked_at.size > asked and polled_at() == last_good_poll
+    expect saved_findings().is_empty()
+
+    Peers.entries[2] =
+      `"digest": "C", "mirror":"b","version":"3.0","package":"pad","kind":"publish"`
+    Peers.entries.push("pad 2.0 Y")
+    expect catches_up(5m)
+    expect last_error() is none and saved_findings() == ["4 changed_digest 1"]
+
+    Peers.entries[4] = "pad 2.0.0 Y"
+    expect becomes_true(20s, () => reports_change_at(4))
+    Peers.entries[4] = "pad 2.0 Y"
+    expect becomes_true(20s, () => last_error() is none)
+    expect next_position() == 5 and saved_findings() == ["4 changed_digest 1"]
   })
 }
 

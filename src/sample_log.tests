@@ -1,8 +1,10 @@
 // Builds the log's JSON for tests. An entry is written short, as "pad 1.0 abc" for a publication
-// with the digest abc, or "pad 1.0" for a yank. Anything else is unreadable.
+// with the digest abc, or "pad 1.0" for a yank. One that starts with a quote is the JSON of all its
+// members but the position. Anything else is unreadable.
 import json
 
 fn entry_json(position: Int, entry: Str) -> Text {
+  if entry.starts_with(`"`) { return "\{{entry},\"position\":{position}}" }
   object = json.object().int("position", position)
   match entry.split(' ').list() {
     [package, version] =>
