@@ -24,6 +24,7 @@ with Keys, KeyChecks =
 const not_text: Str = "<FF-FE>"
 
 // `page_limit` is the log's own limit on a page, and it cuts off any that has over `breaks_after`.
+// Its entries become `replacement` once it has answered `replaced_after` requests.
 shared type FakeLog {
   entries: List<Text> = [],
   page_limit: Int = 1000,
@@ -31,11 +32,14 @@ shared type FakeLog {
   delay_ms: Int = 0,
   retry_after: Text? = none,
   asked_at: List<Moment> = [],
+  replacement: List<Text> = [],
+  replaced_after: Int? = none,
 }
 
 FakeLog is Peers {
   fn respond(edit self, request: PeerRequest) -> FakeResponse {
     expect request.route == ["GET", "entries"]
+    if @replaced_after == some(@asked_at.size) { @entries = @replacement }
     @asked_at.push(request.at)
     if @retry_after is some(seconds) {
       return FakeResponse { status: 429, headers: [("retry-after", seconds)] }
@@ -446,6 +450,71 @@ test "a log that's cut short and grows again stops the audit, until it has the e
     Peers.entries[4] = "pad 2.0 Y"
     expect becomes_true(20s, () => last_error() is none)
     expect next_position() == 5 and saved_findings() == ["4 changed_digest 1"]
+  })
+}
+
+test "the audit goes on from its last entry exactly when the log still has it" {
+  set_time_limit(120s)
+
+  // The entries in a group are the same, and differ from those in every other.
+  groups: List<List<Text>> = [
+    ["a 1.0 x", `"by":"ann", "digest" : "\u0078","version":"1.0","package":"a","kind":"publish"`],
+    ["A 1.0 x"],
+    ["a 1.0.0 x"],
+    ["a 1.0 X"],
+    ["a 1.0", `"kind":"yank","package":"a","version":"1.0","digest":"x"`],
+    ["b 1.0"],
+    ["a 1.0+b"],
+    ["?", "a nightly x"],
+  ]
+
+  was = each(0, 4, 7)
+  now = each(0..groups.size)
+  Peers.entries = ["z 1 x", groups[was][0]]
+  Peers.page_limit = each(1, 1000)
+  with_server(["POLL_INTERVAL=1s", "LOG_REQUESTS_PER_MINUTE=600"], () => {
+    expect catches_up(10s)
+    var findings = saved_findings()
+    Peers.entries = ["z 1 x", groups[now][groups[now].size - 1], "z 1 y"]
+    wait(5s)
+    if was == now {
+      findings.push("2 changed_digest 0")
+      expect next_position() == 3 and last_error() is none
+    } else {
+      expect next_position() == 2 and reports_change_at(1)
+    }
+
+    expect saved_findings() == findings
+  })
+}
+
+// Each entry of the forged log would be a finding if it were examined.
+const honest_log: List<Text> = ["a 1 x", "a 2 x", "a 3 x"]
+const forged_log: List<Text> = ["?", "?", "?", "?"]
+
+test "between whichever requests the log is replaced, nothing of the new one is examined" {
+  set_time_limit(120s)
+  Peers.entries = honest_log
+  Peers.page_limit = each(1, 2, 1000)
+  Peers.replacement = copy forged_log[..each(0, 4)]
+  Peers.replaced_after = each(1..7)
+  with_server(["POLL_INTERVAL=1s"], () => {
+    wait(20s)
+    expect saved_findings().is_empty() and reports_change_at(next_position() - 1)
+  })
+}
+
+test "between whichever requests the log is put back, nothing of the other one is examined" {
+  set_time_limit(120s)
+  Peers.entries = copy honest_log[..1]
+  Peers.page_limit = each(1, 1000)
+  with_server(["POLL_INTERVAL=10s"], () => {
+    wait(5s)
+    Peers.entries = forged_log
+    Peers.replacement = honest_log
+    Peers.replaced_after = Peers.asked_at.size + each(1..5)
+    wait(1m)
+    expect next_position() == 3 and last_error() is none and saved_findings().is_empty()
   })
 }
 
