@@ -6,7 +6,6 @@
 - **Is a backport a regression?** Here it is: 1.9.1 is flagged if 2.0 is already out and isn't yanked.
 - **Are 1.0 and 1.0.0 the same version?** Here they are, and so are 1.00 and 1.0+build5, since the order can't tell them apart. So respelling a version doesn't hide a changed digest, and a yank of one spelling counts for all. But two honest builds, 1.0+linux and 1.0+mac, are flagged for having different digests, and yanking one excuses a change to the other, though SPEC.md says "that exact version".
 - **Should the audit ever skip a position?** Here it never does. So if the log keeps serving an entry that's over 16 MiB by itself, hasn't exactly one position that's a whole number, or isn't JSON, the audit waits there until the log mends it, and `/status` says why.
-- **Should the audit notice a log that's rewritten or cut short?** Here the log is trusted to be append-only, so a position isn't read again once it's examined. If the log loses entries, or `LOG_URL` is pointed at another, `/status` looks healthy, and whatever takes the old positions is never examined. Reading the last entry again with each page would catch most of that.
 - **Should `/status` raise an alarm when nothing can be saved?** If the database answers but won't take a batch, as when someone holds a lock on the cursor, the batch waits for it. `last_error` stays null, and only `polled_at` and the server's log show it.
 
 ## Rules that must always hold
@@ -17,6 +16,8 @@
 5. A new version that's lower than one already published is flagged, unless every higher one has been yanked.
 6. A finding names the package, both positions and both digests, and the spreadsheet has every finding.
 7. The log server is never asked more often than its limit allows.
+8. The audit never moves on from an entry that the log has lost or changed, while that's the last one that it examined.
+9. Reading an entry again never examines it again. A log that only grows is never reported as changed.
 
 ## Other rules
 - A version is one or more dotted numbers, then perhaps a `-pre.release` and a `+build`, in up to 255 bytes. Pre-releases are ordered as in Semantic Versioning. There's no leading `v`.
@@ -26,6 +27,10 @@
 - Publishing a yanked version again restores it, so lower ones are regressions once more.
 - A finding is never changed or withdrawn, even by a later yank.
 - A reply that's an error, is cut off, is over 16 MiB, isn't JSON (bad bytes or unescaped control bytes inside a string aside), or has an entry out of place or with no position, saves nothing. It's retried for ever, with waits that double up to 5 minutes, or as long as `Retry-After` asks, up to a day. Each retry asks for half as many entries, down to one.
+- The last entry is the same if it has the same kind, package, version as written and, for a publication, digest. Any two unreadable entries are the same. If it's missing or different, that's retried like a bad reply, and there's no finding.
+- A poll's page begins with the last entry, which counts toward `BATCH_SIZE`. If that's under 20, a first try asks for one more.
+- If that page has nothing else, the poll asks again from the next position, and if that brings entries, it confirms the last entry once more. So a poll that finds nothing new makes two requests, and a log with one entry in a page takes three for each.
+- A database from a build that didn't save the last entry has none to confirm, until it has examined one more.
 - A batch has 10 seconds in which to be examined. If the database is too slow for that, the entries examined so far are saved, and the rest are fetched again.
 - After a crash in the middle of a batch, polling resumes within about 20 seconds plus two gaps between requests.
 - A new `POLL_INTERVAL` applies once the poll that's already queued has run.

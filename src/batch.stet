@@ -14,6 +14,25 @@ pub data Entry { position: Int, content: Content }
 pub type Batch { pub readonly start: Int, pub readonly entries: List<Entry> }
   claim every at, entry in @entries { entry.position == @start + at }
 
+// Returns the rest of the batch, or none unless it begins with the same entry as `last`.
+pub fn Batch.after(self, last: Entry) -> Batch? {
+  claim (result is not none)
+    == (@start == last.position
+      and @entries.size > 0
+      and is_same(@entries[0].content, last.content))
+
+  claim if result is some(rest) { rest.start == @start + 1 and rest.entries == @entries[1..] }
+
+  first = try @entries.first()
+  if first.position != last.position or not is_same(first.content, last.content) { return none }
+  Batch { start: @start + 1, entries: copy @entries[1..] }
+}
+
+// Versions are only equal if they're written alike.
+fn is_same(one: Content, other: Content) -> Bool {
+  one == other or (one is :unreadable(_) and other is :unreadable(_))
+}
+
 pub type BadPage = malformed(json.Error) | out_of_place(expected: Int, found: Int)
 
 data Page is Json { entries: List<json.RawJson> }

@@ -72,5 +72,18 @@ pub Migrations is db.Schema {
     jobs_sql.create_calls_table,
     db_rules.on_update("finding_is_never_changed", "finding", "false"),
     db_rules.on_delete("finding_is_never_withdrawn", "finding", "false"),
+
+    // This has at most one row. A yank has no digest, and an unreadable entry only its position.
+    db.step(
+      "create_last_entry",
+      """
+        create table last_entry (
+          is_only_row boolean primary key default true check (is_only_row),
+          position bigint not null,
+          package text,
+          version text,
+          digest text)
+        """,
+    ),
   ]
 }

@@ -47,6 +47,14 @@ pub fn examine_batch(edit tx: Tx, batch: Batch) -> Bool {
     from == batch.start and to == from + examine_entry.calls.size
   }
 
+  // The entry that the next poll will confirm is the last of those.
+  claim if succeeds {
+    save_last_entry.calls.size == if examine_entry.calls.size > 0 { 1 } else { 0 }
+  }
+
+  claim before save_last_entry(_, entry) { last examine_entry(_, entry) returned _ }
+  claim before examine_entry(_, _) { save_last_entry never called }
+
   // It only stops early if its time is up, and even then the audit has moved on.
   claim if succeeds and result and examine_entry.calls.size != batch.entries.size {
     examine_entry.calls.size > 0 and is_time_up returned true
@@ -59,6 +67,10 @@ pub fn examine_batch(edit tx: Tx, batch: Batch) -> Bool {
     examine_entry(edit tx, entry)
     end += 1
     if is_time_up(began) { break }
+  }
+
+  if end > batch.start {
+    save_last_entry(edit tx, batch.entries[end - batch.start - 1])
   }
 
   move_cursor(edit tx, from: batch.start, to: end)
@@ -144,6 +156,48 @@ spec fn event_of(entry: Entry) -> (Text, rules.Event)? {
     :yank(package, version) => (package, :yanked(version))
     :unreadable(_) => none
   }
+}
+
+// ## The last entry that was examined
+
+data LastEntry is Row {
+  position: Int,
+  package: Text? = none,
+  version: Text? = none,
+  digest: Text? = none,
+}
+
+LastEntry is tables.Shared { name = "last_entry" }
+
+// Returns the entry just before the cursor. That's none if nothing has been examined, or if it was
+// examined by an older build, which didn't save it. An unreadable one has lost its detail.
+pub fn last_entry(edit tx: Tx, cursor: Cursor) -> Entry? {
+  found = try tx.one<LastEntry>(
+    "select * from {LastEntry.rows()} where position = {cursor.next_position - 1}"
+  )
+
+  position = found.position
+  package = found.package else return Entry { position, content: :unreadable("") }
+  parsed = version.parse(found.version else "") else panic("only versions that parsed are saved")
+  digest = found.digest else return Entry { position, content: :yank(package, parsed) }
+  Entry { position, content: :publish(package, parsed, digest) }
+}
+
+fn save_last_entry(edit tx: Tx, entry: Entry) {
+  position = entry.position
+  last = match entry.content {
+    :publish(package, version, digest) => LastEntry {
+      position,
+      package,
+      version: version.text,
+      digest,
+    }
+    :yank(package, version) => LastEntry { position, package, version: version.text }
+    :unreadable(_) => LastEntry { position }
+  }
+
+  tx.execute("delete from {LastEntry.rows()}")
+  tx.insert(LastEntry.rows(), last)
 }
 
 // ## Versions' histories

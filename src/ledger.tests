@@ -160,6 +160,20 @@ test "a batch that doesn't start at the cursor changes nothing" {
   })
 }
 
+test "the last entry is kept by an empty batch, and ignored once an older build has passed it" {
+  log: List<Text> = ["a 1 x", copy each("a 1.0+b y", "a 01")]
+  test_db.connect(connection => with db.Pool = db.new_pool(), db.Db = connection {
+    for start in [0, 2] {
+      expect db.transaction(tx => examine_batch(edit tx, batch_of(log, start, 2)))
+      expect db.snapshot(tx => last_entry(edit tx, cursor(edit tx)))
+        == batch_of(log, 1, 1).entries[0]
+    }
+
+    db.transaction(tx => move_cursor(edit tx, 2, 3))
+    expect db.snapshot(tx => last_entry(edit tx, cursor(edit tx))) is none
+  })
+}
+
 test "when several copies save a batch at once, one of them does" {
   log: List<Text> = ["a 1 x", "a 1 y", "a 1 z"]
   test_db.connect(connection => with db.Pool = db.new_pool(), db.Db = connection {

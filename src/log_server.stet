@@ -1,8 +1,9 @@
 // The client for the transparency log. README.md describes the log's API.
 import error
 import rate_limit
+import tasks
 import web
-import ./batch { Batch }
+import ./batch { BadPage, Batch, Entry }
 
 // `request_gap` is the least time between two requests.
 pub type LogServer { api: web.Client, pub readonly request_gap: Duration }
@@ -22,15 +23,82 @@ pub fn LogServer.new(site: web.Site, limit: RequestsPerMinute) -> LogServer {
 pub fn LogServer.fetch(self, start: Int, limit: Int) -> Batch fails error.Error {
   claim if succeeds { result.start == start }
 
+  reply = @ask(start, limit)
+  body = reply.full_body()
+  batch.parse(start, body) catch problem { fail refusal(problem) }
+}
+
+// Fetches up to `limit` entries after `last`, and fails unless the log still has that one. Usually
+// that takes one request, for a page of `overlap_limit` entries that begins with `last`.
+pub fn LogServer.fetch_after(self, last: Entry, overlap_limit: Int, limit: Int) -> Batch
+    fails error.Error {
+  claim if succeeds { result.start == last.position + 1 }
+
+  // The first request finds `last`. New entries come with it, or else it's found again after them.
+  claim before LogServer.confirm(_, entry, _) { entry == last }
+  claim before LogServer.fetch(_, _, _) { LogServer.confirm returned _ }
+  claim if succeeds { LogServer.confirm called and LogServer.confirm never failed }
+  claim after LogServer.fetch(_, _, _) returned next {
+    fails or next.entries.is_empty() or LogServer.confirm called
+  }
+
+  page = @confirm(last, overlap_limit)
+  if not page.entries.is_empty() { return page }
+
+  // Either there's nothing new, or the page had no room for it.
+  @leave_gap()
+  next = @fetch(page.start, limit)
+
+  // The log may have changed between the two replies.
+  if not next.entries.is_empty() {
+    @leave_gap()
+    _ = @confirm(last, 1)
+  }
+
+  next
+}
+
+// Asks once for a page that begins with `last`, and returns the rest of it.
+fn LogServer.confirm(self, last: Entry, limit: Int) -> Batch fails error.Error {
+  claim if succeeds { result.start == last.position + 1 }
+  claim if succeeds {
+    any batch.parse(_, _) returned page { page.after(last) == result }
+  }
+
+  reply = @ask(last.position, limit)
+  body = reply.full_body()
+  page = batch.parse(last.position, body) catch problem {
+    if problem is :out_of_place(expected, found)
+        and expected == last.position
+        and found > expected {
+      fail changed_at(last.position)
+    }
+
+    fail refusal(problem)
+  }
+
+  page.after(last) else fail changed_at(last.position)
+}
+
+fn LogServer.ask(self, start: Int, limit: Int) -> web.Response {
   // If a reused connection is dropped, a plain GET is sent again at once, outside the request
   // limit.
-  reply = @api.request("/entries?start={start}&limit={limit}", web.Request { effect: :once })
-  body = reply.full_body()
-  batch.parse(start, body) catch problem {
-    fail match problem {
-      :malformed(e) => error.other("the log's page is malformed: {e}")
-      :out_of_place(expected, found) =>
-        error.other("the log sent position {found} in place of {expected}")
-    }
+  @api.request("/entries?start={start}&limit={limit}", web.Request { effect: :once })
+}
+
+// The client counts from when it sent a request, but the log may not have had it until it replied.
+fn LogServer.leave_gap(self) {
+  if tasks.sleep(@request_gap) is not :woke { fail error.other("the poll was cut short") }
+}
+
+fn refusal(problem: BadPage) -> error.Error {
+  match problem {
+    :malformed(e) => error.other("the log's page is malformed: {e}")
+    :out_of_place(expected, found) =>
+      error.other("the log sent position {found} in place of {expected}")
   }
+}
+
+fn changed_at(position: Int) -> error.Error {
+  error.other("the log has changed at position {position}")
 }

@@ -83,6 +83,29 @@ test "a page from elsewhere in the log is a failure" {
   expect fetch_each([response_steps(5, 200, page.replace("4", each("3", "5")))]).ends == [none]
 }
 
+test "a page that skips the last entry shows a change, and one that's otherwise bad doesn't" {
+  log = LogServer.new(web.site("http://log:80/v1"), 600)
+  position = each(3, 5)
+  outcome = with_peers(
+    1h,
+    [test_peers.Server { port: 80 }],
+    [],
+    (_, received) => {
+      _ = test_peers.read_http_message(edit received) else return []
+      response_steps(5, 200, page.replace("4", "{position}"))
+    },
+    () => {
+      _ = log.fetch_after(batch.parse(4, page).entries[0], 50, 50) catch e { return "{e}" }
+      "accepted"
+    },
+  )
+
+  expect outcome.result is some(text)
+    and text.contains(
+      if position == 5 { "the log has changed at position 4" } else { "position 3 in place of 4" }
+    )
+}
+
 test "no minute has more requests than the limit, counting those that fail" {
   limit = each(1, 7)
   replies = List.filled_by(20, i => response_steps(5, if i % 3 == 0 { 500 } else { 200 }, page))

@@ -518,6 +518,86 @@ test "between whichever requests the log is put back, nothing of the other one i
   })
 }
 
+test "a log that has one entry in a page, or is asked for one, is audited to its end" {
+  Peers.entries = ["pad 1.0 A", `"kind":"note"`, "pad 0.9 B"]
+  has_short_pages = each(true, false)
+  if has_short_pages { Peers.page_limit = 1 }
+  with_server(["BATCH_SIZE={if has_short_pages { 500 } else { 1 }}"], () => {
+    expect consistently(20s, () => last_error() is none)
+    expect next_position() == 3 and saved_findings() == ["1 unreadable", "2 regression 0"]
+  })
+}
+
+test "a log that only grows has the same findings and no error, however it's paged" {
+  set_time_limit(120s)
+  Peers.page_limit = each(1, 2, 1000)
+  settings = ["BATCH_SIZE={each(1, 2, 20)}", "POLL_INTERVAL=1s", "LOG_REQUESTS_PER_MINUTE=600"]
+  with_server(settings.map(setting => setting[..]), () => {
+    for size in [1, 2, 5, 6] {
+      Peers.entries = copy story[..size]
+      expect consistently(4s, () => last_error() is none)
+      scenarios.send_sigterm()
+      start([])
+    }
+
+    expect next_position() == 6 and saved_findings() == story_findings
+  })
+}
+
+test "a log that can only send one entry at a time is audited to its end" {
+  Peers.entries = story
+  Peers.breaks_after = 1
+  with_server(["BATCH_SIZE={each(1, 4)}"], () => {
+    expect catches_up(1m)
+    expect saved_findings() == story_findings
+  })
+}
+
+test "reading the last entry again costs few requests, and a large batch no higher limit" {
+  set_time_limit(120s)
+  batch_size = each(1, 2, 19, 20, 100)
+  Peers.entries = List.filled(batch_size * 10, "?")
+  Peers.breaks_after = max(batch_size, 20)
+  with_server(["BATCH_SIZE={batch_size}"], () => {
+    expect catches_up(30s)
+    expect Peers.asked_at.size == if batch_size < 20 { 10 } else { 11 }
+  })
+}
+
+test "the request limit holds wherever a poll of three requests is stopped" {
+  set_time_limit(120s)
+  Peers.entries = story
+  Peers.page_limit = 1
+  stops_after = each(2, 3, 4)
+  per_minute = each(1, 6)
+  gap = 1m / per_minute
+  with_server(["LOG_REQUESTS_PER_MINUTE={per_minute}"], () => {
+    expect becomes_true(gap * 4, () => Peers.asked_at.size == stops_after)
+    if each(true, false) { kill() } else { scenarios.send_sigterm() }
+    start([])
+    expect becomes_true(1m + gap * 6, () => next_position() >= 2)
+    for i in 1..Peers.asked_at.size { expect Peers.asked_at[i] - Peers.asked_at[i - 1] >= gap }
+  })
+}
+
+// The database is as an older build left it, before there was a table for the last entry.
+fn with_old_database(settings: [Str], inserts: [Sql], scene: fn()) {
+  log_url = "LOG_URL={peer_address("log")}"
+  all_settings = [log_url[..]] + settings
+  test_db.run(main, database.Migrations.steps[..9], settings: all_settings, inserts: inserts, scene)
+}
+
+test "an older database carries on, and is protected once it has examined one more entry" {
+  Peers.entries = honest_log
+  with_old_database(["POLL_INTERVAL=2s"], ["update log_cursor set next_position = 3"], () => {
+    expect consistently(5s, () => last_error() is none and next_position() == 3)
+    Peers.entries.push("a 4 x")
+    expect catches_up(5s)
+    Peers.entries[3] = "a 4 y"
+    expect becomes_true(10s, () => reports_change_at(3))
+  })
+}
+
 // ## The spreadsheet
 
 const header: Str =

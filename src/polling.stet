@@ -20,6 +20,7 @@ Batches is jobs_sql.Queue<Text> { name = "batches" }
 const owner: Str = "log"
 const longest_wait = 5m
 const longest_pause = 24h
+const small_batch = 20
 
 type Answer = batch(Batch) | pause(Duration)
 
@@ -35,6 +36,7 @@ pub fn Poller.run(self) {
     waits: jobs.doubling(max(gap, 1s), longest_wait),
     give_up: :not_ever,
     lease: 20s + gap * 2,
+    try_timeout: 2m + gap * 3,  // A poll makes up to three requests.
   }
 
   Batches {}.run(
@@ -60,8 +62,31 @@ fn queue_next(edit tx: Tx, wait: Duration, reason: Str = "") {
 }
 
 fn Poller.fetch(self, earlier_tries: Int) -> Answer {
-  start = db.snapshot(tx => ledger.cursor(edit tx)).next_position
-  fetched = @log.fetch(start, limit_after(earlier_tries, @batch_size)) catch e {
+  // If there's a last entry, a batch only comes from a log that still has it.
+  claim if succeeds and result is :batch(fetched) {
+    last ledger.last_entry(_, _) returned found
+      and if found is some(entry) {
+        any LogServer.fetch_after(_, confirmed, _, _) returned next {
+          confirmed == entry and next == fetched
+        }
+      }
+  }
+
+  (start, last_entry) = db.snapshot(tx => {
+    cursor = ledger.cursor(edit tx)
+    (cursor.next_position, ledger.last_entry(edit tx, cursor))
+  })
+
+  // The entry that's read again counts toward the limit, since the log may refuse a higher one.
+  // But that would slow a small batch down, so its first try asks for one more.
+  limit = limit_after(earlier_tries, @batch_size)
+  overlap_limit = if earlier_tries == 0 and limit < small_batch { limit + 1 } else { limit }
+  fetched = {
+    match last_entry {
+      some(last) => @log.fetch_after(last, overlap_limit, limit)
+      none => @log.fetch(start, limit)
+    }
+  } catch e {
     // The queue obeys a short Retry-After, but would cut a longer one down to about its own waits.
     if e.wait() > longest_wait { return :pause(min(e.wait(), longest_pause)) }
     fail e
