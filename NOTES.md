@@ -30,6 +30,7 @@
 - The last entry is the same if it has the same kind, package, version as written and, for a publication, digest. Any two unreadable entries are the same. If it's missing or different, that's retried like a bad reply, and there's no finding.
 - A poll's page begins with the last entry, which counts toward `BATCH_SIZE`. If that's under 20, a first try asks for one more.
 - If that page has nothing else, the poll asks again from the next position, and if that brings entries, it confirms the last entry once more. So a poll that finds nothing new makes two requests, and a log with one entry in a page takes three for each.
+- If that page is over 16 MiB, it serves only to confirm the last entry, as if it had nothing else.
 - A database from a build that didn't save the last entry has none to confirm, until it has examined one more.
 - A batch has 10 seconds in which to be examined. If the database is too slow for that, the entries examined so far are saved, and the rest are fetched again.
 - After a crash in the middle of a batch, polling resumes within about 20 seconds plus two gaps between requests.

@@ -43,8 +43,19 @@ pub fn parse(start: Int, body: [u8]) -> Batch fails BadPage {
   claim if succeeds { result.start == start }
 
   page = json.decode<Page>(mark_bad_bytes(body)) catch e { fail BadPage.malformed(e) }
+  read_entries(start, page.entries)
+}
+
+// Reads just the first entry of a page that was cut off, or returns none if that may not be whole.
+pub fn parse_first(start: Int, body: [u8]) -> Batch? fails BadPage {
+  page = try json.try_decode<Page>(try json.complete_partial(mark_bad_bytes(body)))
+  if page.entries.size < 2 { return none }
+  read_entries(start, page.entries[..1])
+}
+
+fn read_entries(start: Int, raws: [json.RawJson]) -> Batch fails BadPage {
   var entries = List<Entry>()
-  for raw in page.entries {
+  for raw in raws {
     position = (raw.decode<Placed>() catch e { fail BadPage.malformed(e) }).position
     expected = start + entries.size
     if position != expected { fail BadPage.out_of_place(expected, found: position) }

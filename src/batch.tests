@@ -34,6 +34,16 @@ test "a page that's cut off anywhere is refused" {
   for size in 0..whole.size { expect parse(0, whole.bytes[..size]) fails :malformed(_) }
 }
 
+test "the first entry of a page that's cut off is read exactly when the next has begun" {
+  first = `{"position":0,"kind":"publish","package":"é","version":"1","digest":"xy"}`
+  whole = page([first, `{"position":1,"kind":"yank","package":"é\u00e9","version":"1"}`])
+  begun = page([first, "\{"]).size - 2
+  for size in 0..=whole.size {
+    expect parse_first(0, whole.bytes[..size]).map(batch => batch.entries)
+      == if size >= begun { some(parse(0, page([first])).entries) } else { none }
+  }
+}
+
 test "a reply that isn't a page is never taken for an empty one" {
   for body in [`{}`, `{"entries":null}`, `{"error":"busy"}`, "<html>", page([`{}`]), page(["3"])] {
     expect parse(0, body) fails :malformed(_)

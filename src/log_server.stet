@@ -62,12 +62,11 @@ pub fn LogServer.fetch_after(self, last: Entry, overlap_limit: Int, limit: Int) 
 fn LogServer.confirm(self, last: Entry, limit: Int) -> Batch fails error.Error {
   claim if succeeds { result.start == last.position + 1 }
   claim if succeeds {
-    any batch.parse(_, _) returned page { page.after(last) == result }
+    any read_overlap(_, _) returned page { page.after(last) == result }
   }
 
-  reply = @ask(last.position, limit)
-  body = reply.full_body()
-  page = batch.parse(last.position, body) catch problem {
+  reply = @ask(last.position, limit, truncate_body: true)
+  page = read_overlap(last.position, reply) catch BadPage(problem) {
     if problem is :out_of_place(expected, found)
         and expected == last.position
         and found > expected {
@@ -80,10 +79,20 @@ fn LogServer.confirm(self, last: Entry, limit: Int) -> Batch fails error.Error {
   page.after(last) else fail changed_at(last.position)
 }
 
-fn LogServer.ask(self, start: Int, limit: Int) -> web.Response {
+// The last entry can make a page too large that would have fit without it, and the log may not send
+// a shorter one. Then the page only serves to confirm that entry.
+fn read_overlap(start: Int, reply: web.Response) -> Batch {
+  if reply.truncated {
+    batch.parse_first(start, reply.body) else fail error.other("the log's page is too large")
+  } else {
+    batch.parse(start, reply.body)
+  }
+}
+
+fn LogServer.ask(self, start: Int, limit: Int, truncate_body: Bool = false) -> web.Response {
   // If a reused connection is dropped, a plain GET is sent again at once, outside the request
   // limit.
-  @api.request("/entries?start={start}&limit={limit}", web.Request { effect: :once })
+  @api.request("/entries?start={start}&limit={limit}", web.Request { effect: :once, truncate_body })
 }
 
 // The client counts from when it sent a request, but the log may not have had it until it replied.

@@ -83,27 +83,54 @@ test "a page from elsewhere in the log is a failure" {
   expect fetch_each([response_steps(5, 200, page.replace("4", each("3", "5")))]).ends == [none]
 }
 
-test "a page that skips the last entry shows a change, and one that's otherwise bad doesn't" {
+// Fetches what follows the entry in `page`. Returns where the batch ended, or why it failed.
+fn fetch_after_page(replies: [List<Step>]) -> Text {
   log = LogServer.new(web.site("http://log:80/v1"), 600)
-  position = each(3, 5)
+  last = batch.parse(4, page).entries[0]
+  var asked = 0
   outcome = with_peers(
     1h,
     [test_peers.Server { port: 80 }],
     [],
     (_, received) => {
       _ = test_peers.read_http_message(edit received) else return []
-      response_steps(5, 200, page.replace("4", "{position}"))
+      asked += 1
+      copy replies[asked - 1]
     },
-    () => {
-      _ = log.fetch_after(batch.parse(4, page).entries[0], 50, 50) catch e { return "{e}" }
-      "accepted"
-    },
+    () => "ends at {end_of(log.fetch_after(last, 50, 50))}" catch e { "{e}" },
   )
 
-  expect outcome.result is some(text)
-    and text.contains(
-      if position == 5 { "the log has changed at position 4" } else { "position 3 in place of 4" }
-    )
+  expect asked == replies.size
+  outcome.result else panic("the fetch ended")
+}
+
+test "a page that skips the last entry shows a change, and one that's otherwise bad doesn't" {
+  position = each(3, 5)
+  expect fetch_after_page([response_steps(5, 200, page.replace("4", "{position}"))]).contains(
+    if position == 5 { "the log has changed at position 4" } else { "position 3 in place of 4" }
+  )
+}
+
+test "a page that breaks off confirms nothing, though it has the last entry" {
+  sent = page.replace("]}", `,{"position":5`)
+  header = each("content-length: {sent.size + 3}", "connection: close")
+  expect not fetch_after_page([send_and_close("HTTP/1.1 200 OK\r\n{header}\r\n\r\n{sent}")])
+    .starts_with("ends at")
+}
+
+test "the last entry is confirmed even if the log only sends it in a page that's too large" {
+  set_time_limit(120s)
+  padding = `"notes":"` + "n".repeat(9 << 20) + `"`
+  last = `{"position":4,"kind":"yank","package":"a","version":"1",` + padding + "}"
+  next = `{"position":5,` + padding + "}"
+  both = `{"entries":[` + last + "," + next + "]}"
+  if each(true, false) {
+    replies = [both, `{"entries":[` + next + "]}", both].map(body => response_steps(5, 200, body))
+    expect fetch_after_page(replies) == "ends at 6"
+  } else {
+    expect fetch_after_page([response_steps(5, 200, both.replace(`"1"`, `"2"`))])
+      .contains("the log has changed at position 4")
+  }
 }
 
 test "no minute has more requests than the limit, counting those that fail" {
