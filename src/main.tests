@@ -3,6 +3,7 @@ import csv
 import json
 import keys { FakeKeys }
 import sql
+import tasks
 import server/db { Schema }
 import server/scenarios {
   FakeResponse, PeerRequest, Peers, TestClient, anonymous, as_user, becomes_true, consistently,
@@ -595,6 +596,43 @@ test "an older database carries on, and is protected once it has examined one mo
     expect catches_up(5s)
     Peers.entries[3] = "a 4 y"
     expect becomes_true(10s, () => reports_change_at(3))
+  })
+}
+
+// ## A database that's blocked
+
+// Runs `scene` while another connection holds the lock that `statement` takes, for `time`.
+fn while_locked(statement: Sql, time: Duration, scene: fn()) {
+  tasks.all(
+    () => with db.Pool = db.new_pool(), db.Db = test_db.of_scene() {
+      db.bulk_transaction(tx => {
+        tx.execute(db.unchecked(statement))
+        _ = tx.one<Int>("select 1")  // A write is only sent with the next read.
+        _ = tasks.sleep(time)
+      })
+    },
+    () => {
+      wait(100ms)
+      scene()
+    },
+  )
+}
+
+fn is_stalled() -> Bool { last_error() is some(text) and text.contains("stalled") }
+
+test "a lock on the cursor shows as stalled, until it's released" {
+  set_time_limit(120s)
+  Peers.entries = ["pad 1.0 A"]
+  with_server(["POLL_INTERVAL=1s"], () => {
+    expect catches_up(5s)
+    while_locked("select next_position from log_cursor for update", 3m + 5s, () => {
+      Peers.entries.push("pad 1.0 B")
+      wait(3m)
+      expect is_stalled() and next_position() == 1
+    })
+
+    expect catches_up(1m)
+    expect last_error() is none and saved_findings() == ["1 changed_digest 0"]
   })
 }
 
