@@ -636,6 +636,85 @@ test "a lock on the cursor shows as stalled, until it's released" {
   })
 }
 
+fn prompt_status() -> Text {
+  asked = Clock.monotonic()
+  status = auditor().get("/status")
+  expect status.status() == 200 and Clock.monotonic() - asked < 1s
+  status.body
+}
+
+test "whatever blocks a poll, the status promptly says so from 2 minutes after it was due" {
+  set_time_limit(120s)
+  locks: [Sql; 6] = [
+    "select next_position from log_cursor for update",
+    "lock table log_cursor",
+    "lock table last_entry",
+    "lock table version_history",
+    "lock table finding",
+    "select key from st_call for update",
+  ]
+
+  lock = locks[each(0..locks.size)]
+  Peers.entries = ["pad 1.0 A"]
+  with_server(["POLL_INTERVAL=30s"], () => {
+    wait(5s)  // The next poll is due in 25 to 30 seconds.
+    healthy = prompt_status()
+    expect next_position() == 1 and last_error() is none
+    while_locked(lock, 4m, () => {
+      Peers.entries.push("pad 1.0 B")
+      wait(25s + 2m - 1s)
+      expect prompt_status() == healthy
+      wait(7s)
+      expect prompt_status().contains("stalled")
+      if each(true, false) {
+        kill()
+        start([])
+      }
+
+      wait(1m)
+      expect prompt_status().contains("stalled") and next_position() == 1
+    })
+
+    expect catches_up(1m)
+    expect last_error() is none and saved_findings() == ["1 changed_digest 0"]
+  })
+}
+
+test "a long interval isn't a stall" {
+  set_time_limit(120s)
+  Peers.entries = ["pad 1.0 A"]
+  with_server(["POLL_INTERVAL=1h"], () => {
+    wait(5s)
+    earlier_poll = polled_at()
+    wait(59m, jumps: 10)
+    expect consistently(70s, () => last_error() is none)
+    expect polled_at() != earlier_poll
+  })
+}
+
+test "a long backlog isn't a stall, even in short pages at the lowest request limit" {
+  set_time_limit(120s)
+  Peers.entries = story
+  Peers.page_limit = each(1, 2)
+  Peers.delay_ms = 2000
+  with_server(["LOG_REQUESTS_PER_MINUTE=1"], () => {
+    for _ in 0..200 {
+      wait(2s)
+      expect last_error() is none
+    }
+
+    expect 3 <= next_position()
+  })
+}
+
+test "another error is shown in place of a stall" {
+  Peers.breaks_after = 0
+  with_server(() => {
+    wait(3m)
+    expect last_error() is some(text) and text.contains("malformed") and not is_stalled()
+  })
+}
+
 // ## The spreadsheet
 
 const header: Str =
