@@ -6,7 +6,6 @@
 - **Is a backport a regression?** Here it is: 1.9.1 is flagged if 2.0 is already out and isn't yanked.
 - **Are 1.0 and 1.0.0 the same version?** Here they are, and so are 1.00 and 1.0+build5, since the order can't tell them apart. So respelling a version doesn't hide a changed digest, and a yank of one spelling counts for all. But two honest builds, 1.0+linux and 1.0+mac, are flagged for having different digests, and yanking one excuses a change to the other, though SPEC.md says "that exact version".
 - **Should the audit ever skip a position?** Here it never does. So if the log keeps serving an entry that's over 16 MiB by itself, hasn't exactly one position that's a whole number, or isn't JSON, the audit waits there until the log mends it, and `/status` says why.
-- **Should `/status` raise an alarm when nothing can be saved?** If the database answers but won't take a batch, as when someone holds a lock on the cursor, the batch waits for it. `last_error` stays null, and only `polled_at` and the server's log show it.
 
 ## Rules that must always hold
 1. Any two versions can be compared, and the order never contradicts itself. Numbers compare as numbers, so 1.10 follows 1.9, and a pre-release comes before its release.
@@ -33,6 +32,8 @@
 - If that page is over 16 MiB, it serves only to confirm the last entry, as if it had nothing else.
 - A database from a build that didn't save the last entry has none to confirm, until it has examined one more.
 - A batch has 10 seconds in which to be examined. If the database is too slow for that, the entries examined so far are saved, and the rest are fetched again.
+- Once a poll has been due for 2 minutes without being saved, `last_error` says `stalled`, unless a try has failed and it shows that instead. Time with no server running counts. At a limit of one request a minute it's 2½ minutes, since the gaps in one poll can take 2.
+- A try that fails because the cursor can't be read says `stalled` too.
 - After a crash in the middle of a batch, polling resumes within about 20 seconds plus two gaps between requests.
 - A new `POLL_INTERVAL` applies once the poll that's already queued has run.
 - To audit another log, use another database.

@@ -1,4 +1,5 @@
 // What the audit has established so far. Only this module reaches the audit's tables.
+import json { Json }
 import sql { Row }
 import server/db { Tx }
 import server/row
@@ -9,6 +10,7 @@ import ./version { Version }
 
 // `polled_at` is when the last batch was saved, even an empty one.
 pub data Cursor is Row { next_position: Int, polled_at: Moment? }
+pub Cursor is Json
 Cursor is tables.Shared { name = "log_cursor" }
 
 pub fn cursor(edit tx: Tx) -> Cursor {

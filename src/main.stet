@@ -35,7 +35,7 @@ fn poller_from_settings() -> Poller {
 }
 
 fn add_routes(edit router: http.Router<Text>, poller: Poller) {
-  reports.add_routes(edit router)
+  reports.add_routes(edit router, poller)
   router.background(() => poller.run())
   router.health("/healthz", () => true)
 }

@@ -5,6 +5,7 @@ import keys { FakeKeys }
 import sql
 import tasks
 import server/db { Schema }
+import server/jobs_sql
 import server/scenarios {
   FakeResponse, PeerRequest, Peers, TestClient, anonymous, as_user, becomes_true, consistently,
   kill, peer_address, set_peer, start, wait,
@@ -704,6 +705,43 @@ test "a long backlog isn't a stall, even in short pages at the lowest request li
     }
 
     expect 3 <= next_position()
+  })
+}
+
+// An older build's jobs hold only text.
+data OldBatches {}
+OldBatches is jobs_sql.Queue<Text> { name = "batches" }
+
+fn queue_as_older_build(delay: Duration, reason: Text) {
+  with db.Pool = db.new_pool(), db.Db = test_db.of_scene() {
+    due_at = Clock.now() + delay
+    db.transaction(tx => OldBatches {}.add(edit tx, "log", reason, at: due_at))
+  }
+}
+
+test "a job that an older build queued runs on time, and shows only its own reason" {
+  set_time_limit(120s)
+  reason: Text = copy each("", "the log asked for a pause of 10m")
+  Peers.entries = honest_log
+  Peers.delay_ms = 5000
+  with_server(["POLL_INTERVAL=10m"], autostart: false, () => {
+    queue_as_older_build(10m, reason)
+    start([])
+    wait(9m + 50s)
+    expect consistently(12s, () => (last_error() else "") == reason and next_position() == 0)
+    expect catches_up(10s) and last_error() is none and queued_jobs() == 1
+  })
+}
+
+test "a job that an older build queued can stall" {
+  set_time_limit(120s)
+  with_server(autostart: false, () => {
+    queue_as_older_build(1m, "")
+    start([])
+    while_locked("select next_position from log_cursor for update", 3m + 10s, () => {
+      wait(3m + 5s)
+      expect is_stalled()
+    })
   })
 }
 

@@ -1,11 +1,14 @@
 // Polls the log. There's always one job in the queue: it fetches the batch at the cursor, and the
 // transaction that saves that batch also queues the next job.
+import error
+import json { Json }
+import sql { Row }
 import server/db { Tx }
 import server/jobs
 import server/jobs_sql
 import server/row
 import ./batch { Batch }
-import ./ledger
+import ./ledger { Cursor }
 import ./log_server { LogServer }
 
 pub type BatchSize = Int where 1 <= it <= 1000
@@ -13,9 +16,25 @@ pub type BatchSize = Int where 1 <= it <= 1000
 // `interval` is the wait after a poll that finds nothing new.
 pub data Poller { log: LogServer, batch_size: BatchSize, interval: Duration }
 
-// The cursor says where a job starts. It holds only why it was put off, which is usually nothing.
+// The ledger's cursor says where a job starts, and what the job holds is only for the status.
+// - `cursor` is a copy, which can be read while the ledger's is locked. It's never behind, since
+//   the transaction that moves that one also queues the next job.
+// - `reason` is why the job was put off, which is usually nothing.
+data Poll { due_at: Moment? = none, cursor: Cursor? = none, reason: Text = "" }
+Poll is Json { is_saved = true }
+
+// An older build's job is just the text of its reason.
+fn read_poll(saved: Str) -> Poll {
+  if saved.starts_with("\{") { json.decode_saved<Poll>(saved) } else { Poll { reason: saved } }
+}
+
 data Batches {}
-Batches is jobs_sql.Queue<Text> { name = "batches" }
+
+Batches is jobs_sql.Queue<Text> {
+  name = "batches"
+  Value = Poll
+  fn read(saved: jobs.SavedJson) -> Poll { read_poll(saved.text()) }
+}
 
 const owner: Str = "log"
 const longest_wait = 5m
@@ -41,24 +60,49 @@ pub fn Poller.run(self) {
 
   Batches {}.run(
     :one_peer,
-    (_: Text, job: jobs.Job<Text>) => @fetch(job.earlier_tries),
-    (_: Text, edit tx: Tx, _: Text, answer: Answer) => @save(edit tx, answer),
+    (_: Text, job: jobs.Job<Poll>) => @fetch(job.earlier_tries),
+    (_: Text, edit tx: Tx, _: Poll, answer: Answer) => @save(edit tx, answer),
     options,
   )
 }
 
-// Returns why polling is held up, or none if it isn't.
-pub fn last_error(edit tx: Tx) -> Text? {
-  tx.one<Text>("""
-    select coalesce(nullif(last_error, ''), value, '') from st_jobs
-    where queue = 'batches' and (last_error <> '' or value <> '') limit 1
-    """)
+// `due_at` is none once the job has started.
+data QueuedJob is Row { value: Text?, last_error: Text?, added_at: Moment?, due_at: Moment? }
+
+// Returns how far the audit has got, and why polling is held up if it is.
+pub fn Poller.progress(self, edit tx: Tx) -> (Cursor, Text?) {
+  job = tx.one<QueuedJob>("select * from st_jobs where queue = 'batches' limit 1")
+    else return (ledger.cursor(edit tx), none)
+
+  poll = read_poll(row.required(job.value))
+  cursor = poll.cursor else ledger.cursor(edit tx)
+  if job.last_error is some(failure) { return (cursor, failure) }
+
+  // For an older build's job that has started, this supposes that it waited a whole interval.
+  due_at =
+    poll.due_at else job.due_at else row.required(job.added_at) + max(@log.request_gap, @interval)
+
+  if database_time(edit tx) - due_at >= @stall_time() {
+    return (cursor, "stalled: the poll that was due at {due_at} hasn't been saved")
+  }
+
+  (cursor, if poll.reason.is_empty() { none } else { poll.reason })
 }
 
+// At one request a minute, the gaps between a poll's three requests take 2 minutes by themselves.
+fn Poller.stall_time(self) -> Duration { max(2m, @log.request_gap * 2 + 30s) }
+
+// The queue goes by the database's clock, which may differ from this machine's.
+fn database_time(edit tx: Tx) -> Moment { row.required(tx.one<Moment>("select clock_timestamp()")) }
+
 fn queue_next(edit tx: Tx, wait: Duration, reason: Str = "") {
-  // The queue goes by the database's clock, which may differ from this machine's.
-  now = row.required(tx.one<Moment>("select clock_timestamp()"))
-  Batches {}.add(edit tx, owner, copy reason, at: now + wait)
+  due_at = database_time(edit tx) + wait
+  Batches {}.add(
+    edit tx,
+    owner,
+    Poll { due_at, cursor: ledger.cursor(edit tx), reason },
+    at: due_at,
+  )
 }
 
 fn Poller.fetch(self, earlier_tries: Int) -> Answer {
@@ -75,7 +119,9 @@ fn Poller.fetch(self, earlier_tries: Int) -> Answer {
   (start, last_entry) = db.snapshot(tx => {
     cursor = ledger.cursor(edit tx)
     (cursor.next_position, ledger.last_entry(edit tx, cursor))
-  })
+  }) catch e {
+    fail error.other("stalled: the cursor can't be read: {e}")
+  }
 
   // The entry that's read again counts toward the limit, since the log may refuse a higher one.
   // But that would slow a small batch down, so its first try asks for one more.

@@ -7,23 +7,19 @@ import server/http { SignedIn }
 import server/sheets
 import server/verbs { Verbs }
 import ./ledger { Finding }
-import ./polling
+import ./polling { Poller }
 
-pub fn add_routes(edit router: http.Router<Text>) {
-  router.query("GET /status", show_status)
+pub fn add_routes(edit router: http.Router<Text>, poller: Poller) {
+  router.query("GET /status", (_: SignedIn<Text>, edit tx: Tx) => status_of(edit tx, poller))
   router.stream("GET /findings.csv", download_findings)
 }
 
 data Status { next_position: Int, polled_at: Moment?, last_error: Text? }
 Status is Json { writes_null = true }
 
-fn show_status(_: SignedIn<Text>, edit tx: Tx) -> Status {
-  cursor = ledger.cursor(edit tx)
-  Status {
-    next_position: cursor.next_position,
-    polled_at: cursor.polled_at,
-    last_error: polling.last_error(edit tx),
-  }
+fn status_of(edit tx: Tx, poller: Poller) -> Status {
+  (cursor, last_error) = poller.progress(edit tx)
+  Status { next_position: cursor.next_position, polled_at: cursor.polled_at, last_error }
 }
 
 // Versions are marked as codes, or a spreadsheet would show 1.10 as 1.1.
