@@ -1,11 +1,7 @@
 # Notes
 
 ## Open questions
-- **Does one yank excuse every later change of a version's digest?** SPEC.md says that a change is flagged "unless a yank of that exact version appears at an earlier log position", and the program follows that to the letter. So once a version has been yanked, even before it was first published, its digest can change any number of times with no finding. It would be safer if each yank excused only the next publication.
-- **Is going back to an old digest a change?** A digest is compared with that of the version's latest publication. So A, B, B has one finding, and A, B, A has two, though SPEC.md says that republishing the same digest is never flagged.
-- **Is a backport a regression?** Here it is: 1.9.1 is flagged if 2.0 is already out and isn't yanked.
-- **Are 1.0 and 1.0.0 the same version?** Here they are, and so are 1.00 and 1.0+build5, since the order can't tell them apart. So respelling a version doesn't hide a changed digest, and a yank of one spelling counts for all. But two honest builds, 1.0+linux and 1.0+mac, are flagged for having different digests, and yanking one excuses a change to the other, though SPEC.md says "that exact version".
-- **Should the audit ever skip a position?** Here it never does. So if the log keeps serving an entry that's over 16 MiB by itself, hasn't exactly one position that's a whole number, or isn't JSON, the audit waits there until the log mends it, and `/status` says why.
+None.
 
 ## Rules that must always hold
 1. Any two versions can be compared, and the order never contradicts itself. Numbers compare as numbers, so 1.10 follows 1.9, and a pre-release comes before its release.
@@ -22,6 +18,11 @@
 - A version is one or more dotted numbers, then perhaps a `-pre.release` and a `+build`, in up to 255 bytes. Pre-releases are ordered as in Semantic Versioning. There's no leading `v`.
 - A package's name and a digest are each 1 to 1000 bytes of valid text with no NUL, and are compared exactly, including their case. U+FFFD counts as invalid, since that's how a bad byte or an unescaped control byte is read, and how a finding shows it.
 - An entry that breaks either of those rules, or has an unknown kind, is `unreadable`. It establishes nothing, and its finding has only its position, the reason and its first 1000 bytes.
+- One yank excuses every later change of that version's digest, even if it came before the first publication.
+- Spellings that the order can't tell apart are one version, builds included: 1.0, 1.0.0, 1.00 and 1.0+linux. They share their digest and their yanks.
+- A digest is compared with that of the version's latest publication. So A, B, B has one finding, and A, B, A has two.
+- A backport is a regression: 1.9.1 is flagged if 2.0 is already out and isn't yanked.
+- No position is ever skipped. If the log keeps serving an entry that's over 16 MiB by itself, hasn't exactly one position that's a whole number, or isn't JSON, the audit waits there until the log mends it, and `/status` says why.
 - An entry has at most one finding. Only a version's first publication can be a regression, and it names the latest publication of the highest version that isn't yanked.
 - Publishing a yanked version again restores it, so lower ones are regressions once more.
 - A finding is never changed or withdrawn, even by a later yank.
