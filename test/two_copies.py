@@ -2,6 +2,7 @@
 """Two copies of the built program audit one log, while one of them is killed and restarted.
 
 The log has full pages of the largest entries allowed, and a package with thousands of versions.
+Once they've caught up, the log changes its last entry, and then puts it back.
 Set ENTRIES to try a longer one.
 """
 import csv
@@ -75,6 +76,7 @@ def start_copy(port):
         "LOG_URL": f"http://127.0.0.1:{PORT + 2}",
         "LOG_REQUESTS_PER_MINUTE": str(REQUESTS_PER_MINUTE),
         "BATCH_SIZE": "1000",
+        "POLL_INTERVAL": "1s",
     }
     return subprocess.Popen([os.environ["PROGRAM"]], env={**os.environ, **settings})
 
@@ -87,29 +89,37 @@ def get(path):
         return reply.read().decode("utf-8-sig")
 
 
-def wait_for_position(position):
+def wait_for(is_reached):
     deadline, status = time.monotonic() + 120 + ENTRIES / 200, None
     while time.monotonic() < deadline:
         try:
             status = json.loads(get("/status"))
-            if status["next_position"] >= position:
+            if is_reached(status):
                 return
         except urllib.error.URLError as error:
             if not isinstance(error.reason, ConnectionRefusedError):
                 raise
         time.sleep(0.1)
-    raise AssertionError(f"the audit didn't reach {position}: {status}")
+    raise AssertionError(f"the audit got no further than {status}")
 
 
 server = http.server.ThreadingHTTPServer(("127.0.0.1", PORT + 2), LogServer)
 threading.Thread(target=server.serve_forever, daemon=True).start()
 copies = [start_copy(PORT), start_copy(PORT + 1)]
 try:
-    wait_for_position(3000)
+    wait_for(lambda status: status["next_position"] >= 3000)
     copies[1].kill()
     copies[1].wait()
     copies[1] = start_copy(PORT + 1)
-    wait_for_position(len(log))
+    wait_for(lambda status: status["next_position"] >= len(log))
+
+    last = len(log) - 1
+    original = log[last]
+    log[last:] = [{**original, "digest": "swapped"}, {**original, "position": last + 1}]
+    wait_for(lambda status: f"has changed at position {last}" in (status["last_error"] or ""))
+    assert json.loads(get("/status"))["next_position"] == last + 1
+    log[last] = original
+    wait_for(lambda status: status["next_position"] == len(log) and not status["last_error"])
 
     rows = list(csv.DictReader(io.StringIO(get("/findings.csv"))))
     found = [(row["kind"], int(row["position"]), int(row["earlier_position"])) for row in rows]
