@@ -28,8 +28,7 @@ None.
 - A finding is never changed or withdrawn, even by a later yank.
 - A reply that's an error, is cut off, is over 16 MiB, isn't JSON (bad bytes or unescaped control bytes inside a string aside), or has an entry out of place or with no position, saves nothing. It's retried for ever, with waits that double up to 5 minutes, or as long as `Retry-After` asks, up to a day. Each retry asks for half as many entries, down to one.
 - The last entry is the same if it has the same kind, package, version as written and, for a publication, digest. Any two unreadable entries are the same. If it's missing or different, that's retried like a bad reply, and there's no finding.
-- A poll's page begins with the last entry, which counts toward `BATCH_SIZE`. If that's under 20, a first try asks for one more.
-- If that page has nothing else, the poll asks again from the next position, and if that brings entries, it confirms the last entry once more. So a poll that finds nothing new makes two requests, and a log with one entry in a page takes three for each.
+- A poll's page begins with the last entry. If that page has nothing else, the poll asks again from the next position, and if that brings entries, it confirms the last entry once more. So a poll that finds nothing new makes two requests, and a log with one entry in a page takes three for each.
 - If that page is over 16 MiB, it serves only to confirm the last entry, as if it had nothing else.
 - A database from a build that didn't save the last entry has none to confirm, until it has examined one more.
 - A batch has 10 seconds in which to be examined. If the database is too slow for that, the entries examined so far are saved, and the rest are fetched again.
