@@ -582,6 +582,28 @@ test "the request limit holds wherever a poll of three requests is stopped" {
   })
 }
 
+// The restart stands for another copy, which doesn't know when this one asked.
+test "the request limit holds if a poll goes on without the database, and is then taken over" {
+  set_time_limit(120s)
+  Peers.entries = story
+  Peers.page_limit = 1
+  Peers.delay_ms = each(0, 9000, 25_000)
+  per_minute = each(1, 6)
+  gap = 1m / per_minute
+  with_server(["LOG_REQUESTS_PER_MINUTE={per_minute}"], () => {
+    expect becomes_true(2m, () => Peers.asked_at.size == 2)
+    set_peer("sql", :down)
+    last = each(3, 4)
+    _ = becomes_true(3m, () => Peers.asked_at.size == last)
+    kill()
+    set_peer("sql", :ok)
+    start([])
+    asked = Peers.asked_at.size
+    expect becomes_true(4m, () => Peers.asked_at.size > asked)
+    for i in 1..Peers.asked_at.size { expect Peers.asked_at[i] - Peers.asked_at[i - 1] >= gap }
+  })
+}
+
 // The database is as an older build left it, before there was a table for the last entry.
 fn with_old_database(settings: [Str], inserts: [Sql], scene: fn()) {
   log_url = "LOG_URL={peer_address("log")}"
