@@ -1,7 +1,6 @@
 // The client for the transparency log. README.md describes the log's API.
 import error
 import rate_limit
-import tasks
 import web
 import ./batch { BadPage, Batch, Entry }
 
@@ -29,9 +28,15 @@ pub fn LogServer.fetch(self, start: Int, limit: Int) -> Batch fails error.Error 
 }
 
 // Fetches up to `limit` entries after `last`, and fails unless the log still has that one. Usually
-// that takes one request, for a page of `overlap_limit` entries that begins with `last`.
-pub fn LogServer.fetch_after(self, last: Entry, overlap_limit: Int, limit: Int) -> Batch
-    fails error.Error {
+// that takes one request, for a page of `overlap_limit` entries that begins with `last`. It calls
+// `between` before each further request.
+pub fn LogServer.fetch_after(
+  self,
+  last: Entry,
+  overlap_limit: Int,
+  limit: Int,
+  between: fn() fails error.Error,
+) -> Batch fails error.Error {
   claim if succeeds { result.start == last.position + 1 }
 
   // The first request finds `last`. New entries come with it, or else it's found again after them.
@@ -46,12 +51,12 @@ pub fn LogServer.fetch_after(self, last: Entry, overlap_limit: Int, limit: Int) 
   if not page.entries.is_empty() { return page }
 
   // Either there's nothing new, or the page had no room for it.
-  @leave_gap()
+  between()
   next = @fetch(page.start, limit)
 
   // The log may have changed between the two replies.
   if not next.entries.is_empty() {
-    @leave_gap()
+    between()
     _ = @confirm(last, 1)
   }
 
@@ -93,11 +98,6 @@ fn LogServer.ask(self, start: Int, limit: Int, truncate_body: Bool = false) -> w
   // If a reused connection is dropped, a plain GET is sent again at once, outside the request
   // limit.
   @api.request("/entries?start={start}&limit={limit}", web.Request { effect: :once, truncate_body })
-}
-
-// The client counts from when it sent a request, but the log may not have had it until it replied.
-fn LogServer.leave_gap(self) {
-  if tasks.sleep(@request_gap) is not :woke { fail error.other("the poll was cut short") }
 }
 
 fn refusal(problem: BadPage) -> error.Error {

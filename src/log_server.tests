@@ -97,7 +97,7 @@ fn fetch_after_page(replies: [List<Step>]) -> Text {
       asked += 1
       copy replies[asked - 1]
     },
-    () => "ends at {end_of(log.fetch_after(last, 50, 50))}" catch e { "{e}" },
+    () => "ends at {end_of(log.fetch_after(last, 50, 50, () => {}))}" catch e { "{e}" },
   )
 
   expect asked == replies.size

@@ -591,9 +591,10 @@ test "the request limit holds if a poll goes on without the database, and is the
   per_minute = each(1, 6)
   gap = 1m / per_minute
   with_server(["LOG_REQUESTS_PER_MINUTE={per_minute}"], () => {
-    expect becomes_true(2m, () => Peers.asked_at.size == 2)
+    lost_after = each(2, 3)
+    expect becomes_true(3m, () => Peers.asked_at.size == lost_after)
     set_peer("sql", :down)
-    last = each(3, 4)
+    last = each(lost_after + 1..5)
     _ = becomes_true(3m, () => Peers.asked_at.size == last)
     kill()
     set_peer("sql", :ok)

@@ -3,6 +3,7 @@
 import error
 import json { Json }
 import sql { Row }
+import tasks
 import server/db { Tx }
 import server/jobs
 import server/jobs_sql
@@ -110,7 +111,7 @@ fn Poller.fetch(self, earlier_tries: Int) -> Answer {
   claim if succeeds and result is :batch(fetched) {
     last ledger.last_entry(_, _) returned found
       and if found is some(entry) {
-        any LogServer.fetch_after(_, confirmed, _, _) returned next {
+        any LogServer.fetch_after(_, confirmed, _, _, _) returned next {
           confirmed == entry and next == fetched
         }
       }
@@ -129,7 +130,7 @@ fn Poller.fetch(self, earlier_tries: Int) -> Answer {
   overlap_limit = if earlier_tries == 0 and limit < small_batch { limit + 1 } else { limit }
   fetched = {
     match last_entry {
-      some(last) => @log.fetch_after(last, overlap_limit, limit)
+      some(last) => @log.fetch_after(last, overlap_limit, limit, () => @wait_to_ask_again())
       none => @log.fetch(start, limit)
     }
   } catch e {
@@ -139,6 +140,15 @@ fn Poller.fetch(self, earlier_tries: Int) -> Answer {
   }
 
   :batch(fetched)
+}
+
+fn Poller.wait_to_ask_again(self) {
+  // The client counts from when it sent a request, but the log may not have had it until it
+  // replied.
+  if tasks.sleep(@log.request_gap) is not :woke { fail error.other("the poll was cut short") }
+
+  // Without the database the lease isn't renewed, so another copy could ask right after this one.
+  _ = db.snapshot(tx => database_time(edit tx))
 }
 
 // Each retry asks for half as much, so that a page that's too large or too slow can't stop the
