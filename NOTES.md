@@ -13,6 +13,10 @@ None.
 7. The log server is never asked more often than its limit allows.
 8. The audit never moves on from an entry that the log has lost or changed, while that's the last one that it examined.
 9. Reading an entry again never examines it again. A log that only grows is never reported as changed.
+10. A finding's state changes only by a named reviewer's decision, from the state that the reviewer expected. A decision that got 200 is never lost, changed or removed, whatever crashes, and however many reviewers and copies there are.
+11. A filtered sheet has exactly the full sheet's rows that match, in the same order.
+12. No request changes what the audit has established, or what's flagged later.
+13. Each download shows things as they stood at one moment, so it never has half of a request's decisions.
 
 ## Other rules
 - A version is one or more dotted numbers, then perhaps a `-pre.release` and a `+build`, in up to 255 bytes. Pre-releases are ordered as in Semantic Versioning. There's no leading `v`.
@@ -22,10 +26,12 @@ None.
 - Spellings that the order can't tell apart are one version, builds included: 1.0, 1.0.0, 1.00 and 1.0+linux. They share their digest and their yanks.
 - A digest is compared with that of the version's latest publication. So A, B, B has one finding, and A, B, A has two.
 - A backport is a regression: 1.9.1 is flagged if 2.0 is already out and isn't yanked.
+- A regression's *line* is those of its package's versions that stood just before it (published, and not yanked since) and share its first two numbers. If there are none, it's those that share its first number. A missing number counts as 0.
+- A regression is a backport if its line isn't empty, and it's above every version there. `backport_of` is then the highest of those, spelled as last published, and later entries never change it.
 - No position is ever skipped. If the log keeps serving an entry that's over 16 MiB by itself, hasn't exactly one position that's a whole number, or isn't JSON, the audit waits there until the log mends it, and `/status` says why.
 - An entry has at most one finding. Only a version's first publication can be a regression, and it names the latest publication of the highest version that isn't yanked.
 - Publishing a yanked version again restores it, so lower ones are regressions once more.
-- A finding is never changed or withdrawn, even by a later yank.
+- A finding is never changed or withdrawn, even by a later yank. Only its state moves, and that starts as `open`.
 - A reply that's an error, is cut off, is over 16 MiB, isn't JSON (bad bytes or unescaped control bytes inside a string aside), or has an entry out of place or with no position, saves nothing. It's retried for ever, with waits that double up to 5 minutes, or as long as `Retry-After` asks, up to a day. Each retry asks for half as many entries, down to one.
 - The last entry is the same if it has the same kind, package, version as written and, for a publication, digest. Any two unreadable entries are the same. If it's missing or different, that's retried like a bad reply, and there's no finding.
 - A poll's page begins with the last entry. If that page has nothing else, the poll asks again from the next position, and if that brings entries, it confirms the last entry once more. So a poll that finds nothing new makes two requests, and a log with one entry in a page takes three for each.
@@ -37,4 +43,9 @@ None.
 - After a crash in the middle of a batch, polling resumes within about 20 seconds plus two gaps between requests.
 - A new `POLL_INTERVAL` applies once the poll that's already queued has run.
 - To audit another log, use another database.
-- In the spreadsheet, a `'` comes before a version such as 1.10, and before any cell that a spreadsheet would run as a formula or change as a number. One also comes before what could start a formula after a comma, a semicolon, a tab or a line ending inside a cell.
+- In `REVIEWERS`, a name ends at the first colon. Neither it nor the token may be empty, have a control character, or begin or end with a space. One name may have several tokens. An empty setting is the same as none.
+- A request to decide is refused for its token first (401, 403), then its body (413, 400), then a position with no finding (404), and last a finding in another state (409).
+- A negative position or an unknown member makes a bad body. A note may have U+FFFD, unlike a package's name.
+- A request to decide that's sent again is judged again, even with an `Idempotency-Key`.
+- A `package` filter that couldn't be a package's name is a bad value. `/decisions.csv` has no filters, so any parameter there gets 400.
+- In both spreadsheets, a `'` comes before a version such as 1.10, and before any cell that a spreadsheet would run as a formula or change as a number. One also comes before what could start a formula after a comma, a semicolon, a tab or a line ending inside a cell.
