@@ -85,5 +85,6 @@ pub Migrations is db.Schema {
           digest text)
         """,
     ),
+    db.step("add_finding_backport_of", "alter table finding add column backport_of text"),
   ]
 }

@@ -5,7 +5,7 @@ import server/db { Tx }
 import server/row
 import server/tables
 import ./batch { Batch, Entry }
-import ./rules { Conflict, History, Publication }
+import ./rules { Conflict, History, Neighbors, Publication }
 import ./version { Version }
 
 // `polled_at` is when the last batch was saved, even an empty one.
@@ -93,9 +93,10 @@ fn move_cursor(edit tx: Tx, from: Int, to: Int) {
 }
 
 fn examine_entry(edit tx: Tx, entry: Entry) {
-  // Both lookups see only what earlier entries saved.
+  // The lookups see only what earlier entries saved.
   claim before history_of(_, _, _) { save_history never called }
   claim before highest_standing(_, _) { save_history never called }
+  claim before standing_neighbors(_, _, _) { save_history never called }
 
   // The entry is added to its own version's history, and to no other.
   claim if succeeds {
@@ -126,6 +127,12 @@ fn examine_entry(edit tx: Tx, entry: Entry) {
             none => save_finding never called
             some(conflict) => any save_finding(_, saved) returned _ {
               saved.reports(package, new, conflict)
+                and if conflict is :regression(_) {
+                  last standing_neighbors(_, package, version) returned neighbors
+                    and saved.backport_of == rules.backport_of(version, neighbors)?.text
+                } else {
+                  saved.backport_of is none
+                }
             }
           }
       }
@@ -138,7 +145,13 @@ fn examine_entry(edit tx: Tx, entry: Entry) {
       new = Publication { position, version, digest }
       history = history_of(edit tx, package, version)
       if rules.judge(new, history, highest_standing(edit tx, package)) is some(conflict) {
-        save_finding(edit tx, Finding.of_conflict(package, new, conflict))
+        backport_of = match conflict {
+          :regression(_) =>
+            rules.backport_of(version, standing_neighbors(edit tx, package, version))
+          :changed_digest(_) => none
+        }
+
+        save_finding(edit tx, Finding.of_conflict(package, new, conflict, backport_of))
       }
 
       save_history(edit tx, package, version, history.after(:published(new)))
@@ -237,6 +250,23 @@ fn highest_standing(edit tx: Tx, package: Str) -> Publication? {
   found.latest()
 }
 
+fn standing_neighbors(edit tx: Tx, package: Str, version: Version) -> Neighbors {
+  key = version.key()
+  nearest = tx.all<HistoryRow>("""
+    (select * from {HistoryRow.rows()} where package = {package} and is_standing
+      and version_key < {key} order by version_key desc limit 1)
+    union all
+    (select * from {HistoryRow.rows()} where package = {package} and is_standing
+      and version_key > {key} order by version_key limit 1)
+    """)
+    .filter_map(found => found.latest()?.version)
+
+  Neighbors {
+    below: nearest.first_where(each => each.is_before(version)),
+    above: nearest.first_where(each => version.is_before(each)),
+  }
+}
+
 fn save_history(edit tx: Tx, package: Str, version: Version, history: History) {
   latest = history.latest
   tx.execute("""
@@ -255,7 +285,8 @@ fn save_history(edit tx: Tx, package: Str, version: Version, history: History) {
 pub type FindingKind = regression | changed_digest | unreadable
 pub FindingKind is Row
 
-// An unreadable entry has only its position and a `detail`. The other kinds have all but that.
+// An unreadable entry has only its position and a `detail`. The other kinds have both entries
+// instead, and a regression may be the `backport_of` a version.
 pub data Finding is Row {
   position: Int,
   kind: FindingKind,
@@ -266,11 +297,17 @@ pub data Finding is Row {
   earlier_version: Text? = none,
   earlier_digest: Text? = none,
   detail: Text? = none,
+  backport_of: Text? = none,
 }
 
 Finding is tables.Shared { name = "finding" }
 
-fn Finding.of_conflict(package: Str, new: Publication, conflict: Conflict) -> Finding {
+fn Finding.of_conflict(
+  package: Str,
+  new: Publication,
+  conflict: Conflict,
+  backport_of: Version?,
+) -> Finding {
   (kind, earlier) = match conflict {
     :regression(earlier) => (FindingKind.regression, earlier)
     :changed_digest(earlier) => (FindingKind.changed_digest, earlier)
@@ -285,6 +322,7 @@ fn Finding.of_conflict(package: Str, new: Publication, conflict: Conflict) -> Fi
     earlier_position: earlier.position,
     earlier_version: earlier.version.text,
     earlier_digest: earlier.digest,
+    backport_of: backport_of?.text,
   }
 }
 

@@ -16,15 +16,23 @@ fn batch_of(log: [Text], start: Int, limit: Int) -> Batch {
 
 fn saved_cursor() -> Int { db.snapshot(tx => cursor(edit tx)).next_position }
 
-fn saved_findings() -> List<Text> {
-  findings(0, 1000, 1000).map(finding => match finding.earlier_position {
+fn summary(finding: Finding) -> Text {
+  match finding.earlier_position {
     some(earlier) => "{finding.position} {finding.kind} {earlier}"
     none => "{finding.position} {finding.kind}"
-  })
+  }
 }
+
+fn saved_findings() -> List<Text> { findings(0, 1000, 1000).map(summary) }
 
 // Returns each finding as its position, its kind and the earlier position.
 fn audit(log: [Text], batch_size: Int) -> List<Text> {
+  require batch_size > 0
+
+  examine_log(log, batch_size).map(summary)
+}
+
+fn examine_log(log: [Text], batch_size: Int) -> List<Finding> {
   require batch_size > 0
 
   test_db.connect(connection => with db.Pool = db.new_pool(), db.Db = connection {
@@ -34,7 +42,7 @@ fn audit(log: [Text], batch_size: Int) -> List<Text> {
     }
 
     expect saved_cursor() == log.size
-    saved_findings()
+    findings(0, 1000, 1000)
   })
 }
 
@@ -281,4 +289,87 @@ test "the findings agree with a plain model, whatever the batch size" (
   }
 
   expect audit(steps.map(step => step.entry()), batch_size) == expected
+}
+
+// ## Backports
+
+// Returns each backport as its position, and the version that it's a backport of.
+fn backports(log: [Text]) -> List<Text> {
+  examine_log(log, 100).filter_map(finding => "{finding.position} {try finding.backport_of}")
+}
+
+test "a backport tops the versions that share its first two numbers, or else its first" {
+  expect backports([
+    "a 1.8.0 x", "a 1.9.0 x", "a 3 x", "a 1.8.2 x", "a 1.8.1 x", "a 1.7 x", "a 1.11 x", "a 1.10 x",
+    "a 2 x",
+  ]) == ["3 1.8.0", "6 1.9.0"]
+}
+
+test "a missing number counts as 0 in a line" {
+  expect backports([
+    "a 0 x", "a 1 x", "a 0.1 x", "a 1.1 x", "a 0.0.1 x", "a 1.0.1-rc x", "a 1.0.1 x", "a 1-rc x",
+  ]) == ["2 0", "4 0", "5 1", "6 1.0.1-rc"]
+}
+
+test "a line has only its package's standing versions, spelled as last published" {
+  expect backports([
+    "a 1.1 x",
+    "a 1.1.5 x",
+    "a 2 x",
+    "b 1.1.9 x",
+    "a 01.1.0+b x",
+    "a 1.1.5",
+    "a 1.1.0.0",
+    "a 1.01+c x",
+    "a 1.1.1 x",
+    "a 1.1.5 x",
+    "a 1.1.2 x",
+  ]) == ["8 1.01+c"]
+}
+
+test "a changed digest is never a backport" {
+  expect backports(["a 1.0 x", "a 1.1 x", "a 2 x", "a 1.1 y"]).is_empty()
+}
+
+// This is a version of three numbers, which is written with or without its trailing zeros.
+type Digit = Int where 0 <= it <= 2
+data LineStep { numbers: [Digit; 3], is_candidate: Bool, is_short: Bool, is_yank: Bool }
+
+fn LineStep.rank(self) -> (Int, Int, Int, Bool) {
+  (@numbers[0], @numbers[1], @numbers[2], not @is_candidate)
+}
+
+fn LineStep.spelling(self) -> Text {
+  full = @numbers.map(number => "{number}").join(".")
+  release = if @is_short { full.trim_suffix(".0").trim_suffix(".0") } else { full[..] }
+  if @is_candidate { "{release}-rc" } else { "{release}" }
+}
+
+fn model_backport(earlier: [LineStep], step: LineStep) -> Text? {
+  var standing = List<LineStep>()
+  for each in earlier {
+    if not each.is_yank and each.rank() == step.rank() { return none }
+    standing.retain(other => other.rank() != each.rank())
+    if not each.is_yank { standing.push(each) }
+  }
+
+  if step.is_yank or standing.all(each => each.rank() < step.rank()) { return none }
+  var line = standing.filter(each => each.numbers[..2] == step.numbers[..2])
+  if line.is_empty() {
+    line = standing.filter(each => each.numbers[0] == step.numbers[0])
+  }
+
+  highest = try line.max_by(each => each.rank())
+  if highest.rank() < step.rank() { "{earlier.size} {highest.spelling()}" } else { none }
+}
+
+test "the backports agree with a plain model" (steps: [LineStep; 24]) {
+  set_time_limit(120s)
+  var log = List<Text>(), expected = List<Text>()
+  for at, step in steps {
+    log.push(if step.is_yank { "a {step.spelling()}" } else { "a {step.spelling()} x" })
+    if model_backport(steps[..at], step) is some(backport) { expected.push(backport) }
+  }
+
+  expect backports(log) == expected
 }

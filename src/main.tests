@@ -778,8 +778,7 @@ test "another error is shown in place of a stall" {
 
 // ## The spreadsheet
 
-const header: Str =
-  "kind,package,position,version,digest,earlier_position,earlier_version,earlier_digest,detail"
+const header: Str = "kind,package,position,version,digest,earlier_position,earlier_version,earlier_digest,detail,backport_of"
 
 fn downloaded_rows() -> List<List<Text>> {
   reply = auditor().get("/findings.csv")
@@ -798,10 +797,19 @@ test "a row names the package, both positions, both versions and both digests" {
   with_server(() => {
     expect catches_up(10s)
     expect downloaded_rows().map(row => row.join("|")) == [
-      "regression|pad|1|'1.9|sha256:b2|0|'1.10|sha256:a1|",
-      "changed_digest|pad|2|'1.10.0|sha256:c3|0|'1.10|sha256:a1|",
-      `unreadable||3||||||"kind": is needed, in {"position":3}`,
+      "regression|pad|1|'1.9|sha256:b2|0|'1.10|sha256:a1||",
+      "changed_digest|pad|2|'1.10.0|sha256:c3|0|'1.10|sha256:a1||",
+      `unreadable||3||||||"kind": is needed, in {"position":3}|`,
     ]
+  })
+}
+
+test "a backport is a regression whose row names the version that it follows" {
+  Peers.entries = ["pad 1.10 a", "pad 2 b", "pad 1.10.1 c"]
+  with_server(() => {
+    expect catches_up(10s)
+    expect downloaded_rows().map(row => row.join("|"))
+      == ["regression|pad|2|'1.10.1|c|1|2|b||'1.10"]
   })
 }
 
@@ -810,7 +818,7 @@ test "what a maintainer wrote can't run as a formula, or break out of its cell" 
   with_server(() => {
     expect catches_up(10s)
     expect downloaded_rows().map(row => row.join("|"))
-      == ["changed_digest|'=cmd()|1|1|'@sum(1)|0|1|é,\"\nx|"]
+      == ["changed_digest|'=cmd()|1|1|'@sum(1)|0|1|é,\"\nx||"]
   })
 }
 
@@ -819,7 +827,7 @@ test "a name or a digest that looks like a number stays as it was written" {
   with_server(() => {
     expect catches_up(10s)
     expect downloaded_rows().map(row => row.join("|"))
-      == ["changed_digest|'007|1|1|'1e5|0|1|'00123|"]
+      == ["changed_digest|'007|1|1|'1e5|0|1|'00123||"]
   })
 }
 

@@ -33,6 +33,7 @@ table Column       | format: csv.ColumnFormat {
   earlier_version  | :codes
   earlier_digest   | :words
   detail           | :words
+  backport_of      | :codes
 }
 
 fn Column.cell(self, finding: Finding) -> Text? {
@@ -46,6 +47,7 @@ fn Column.cell(self, finding: Finding) -> Text? {
     :earlier_version => finding.earlier_version
     :earlier_digest => finding.earlier_digest
     :detail => finding.detail
+    :backport_of => finding.backport_of
   }
 }
 

@@ -53,6 +53,17 @@ pub fn judge(new: Publication, history: History, highest: Publication?) -> Confl
   if new.version.is_before(top.version) { :regression(top) } else { none }
 }
 
+// Of a package's standing versions, these are the nearest on each side of a new one.
+pub data Neighbors { below: Version?, above: Version? }
+
+// Returns the version that a regression is a backport of. A line has no gaps in the order, so the
+// new version tops its own just when it shares more numbers with the one below than the one above.
+pub fn backport_of(new: Version, neighbors: Neighbors) -> Version? {
+  below = try neighbors.below
+  shared_above = if neighbors.above is some(above) { new.shared_numbers(above) } else { 0 }
+  if new.shared_numbers(below) > shared_above { below } else { none }
+}
+
 // ## What's proved of one version
 // In each of these, `events` is every earlier entry for one version of one package, in order.
 

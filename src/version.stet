@@ -85,6 +85,13 @@ fn is_word_byte(byte: u8) -> Bool { byte.is_letter() or byte.is_digit() or byte 
 
 pub fn Version.is_before(self, other: Version) -> Bool { @key().less(other.key()) }
 
+// Returns how many of their first two numbers the versions share, before any that differ.
+pub fn Version.shared_numbers(self, other: Version) -> Int {
+  if @number(0) != other.number(0) { 0 } else if @number(1) != other.number(1) { 1 } else { 2 }
+}
+
+fn Version.number(self, at: Size) -> Number { @numbers.get(at) else [] }
+
 // Each part of a key begins with one of these tags, so they're in the order that the parts sort in.
 const prerelease_tag: u8 = 1
 const release_tag: u8 = 2
