@@ -43,7 +43,7 @@ None.
 - After a crash in the middle of a batch, polling resumes within about 20 seconds plus two gaps between requests.
 - A new `POLL_INTERVAL` applies once the poll that's already queued has run.
 - To audit another log, use another database.
-- In `REVIEWERS`, a name ends at the first colon. Neither it nor the token may be empty, have a control character, or begin or end with a space. One name may have several tokens. An empty setting is the same as none.
+- In `REVIEWERS`, a name ends at the first colon. Neither it nor the token may be empty, have a control character or a `"`, or begin or end with a space. A name has up to 255 bytes, doesn't begin with `{`, and may have several tokens. An empty setting is the same as none.
 - A request to decide is refused for its token first (401, 403), then its body (413, 400), then a position with no finding (404), and last a finding in another state (409).
 - A negative position or an unknown member makes a bad body. A note may have U+FFFD, unlike a package's name.
 - A request to decide that's sent again is judged again, even with an `Idempotency-Key`.

@@ -7,4 +7,5 @@ limits src/main.stet
   may connect to $LOG_URL
 
   only src/ledger may use server/tables
+  only src/access may use settings.Secret.expose
   nobody may use db.unchecked

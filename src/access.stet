@@ -1,10 +1,68 @@
-// Who is calling. Auditors share one token, and all that it allows is reading.
+// Who is calling. Auditors share one token, and all that it allows is reading. Each reviewer has a
+// token of their own.
 import keys
+import settings
 import server/auth
+import server/config
 import server/http
 
-pub fn sign_in(request: http.SignInRequest, auditor_token: keys.Key) -> auth.SignIn<Text> {
-  proof = auth.verify_key("AUDITOR_TOKEN", request.bearer(), auditor_token) catch e {
+const min_token_bytes = 16
+pub const reviewer_role = 1
+
+pub type Tokens { auditor: keys.Key, reviewers: config.Tokens }
+
+pub fn tokens_from_settings() -> Tokens {
+  auditor = Keys.get("AUDITOR_TOKEN") else fail config.invalid("AUDITOR_TOKEN", "it isn't set")
+  if not keys.has_min_size(auditor, min_token_bytes) {
+    fail config.invalid("AUDITOR_TOKEN", "it's under 16 bytes, so it could be guessed")
+  }
+
+  pairs = settings.secret("REVIEWERS")
+    else return Tokens { auditor, reviewers: config.empty_tokens() }
+  check_reviewers(pairs.expose(), auditor)
+  Tokens { auditor, reviewers: config.tokens_from_env("REVIEWERS") }
+}
+
+// The library would take a short token, the auditors' own, or a JSON object in place of the pairs.
+// An error names a pair only by its number, since any part of a bad one may be a token.
+fn check_reviewers(pairs: Str, auditor: keys.Key) {
+  var seen = Set<Text>()
+  for at, pair in pairs.split(',').list() {
+    number = at + 1
+    (name, rest) = pair.cut(':')
+    token = rest else ""
+    if not is_well_formed(name) or not is_well_formed(token) or name.starts_with("\{") {
+      fail config.invalid("REVIEWERS", "pair {number} isn't name:token")
+    }
+
+    if token.size < min_token_bytes {
+      fail config.invalid("REVIEWERS", "token {number} is under 16 bytes, so it could be guessed")
+    }
+
+    if seen.has(token) {
+      fail config.invalid("REVIEWERS", "token {number} is repeated")
+    }
+
+    if keys.equal(auditor, token) is not none {
+      fail config.invalid("REVIEWERS", "token {number} is the same as AUDITOR_TOKEN")
+    }
+
+    seen.add(token)
+  }
+}
+
+fn is_well_formed(part: Str) -> Bool {
+  not part.is_empty()
+    and part == part.trim()
+    and part.bytes.all(byte => byte is not (0..=31 | 127 | '"'))
+}
+
+pub fn sign_in(request: http.SignInRequest, tokens: Tokens) -> auth.SignIn<Text> {
+  if auth.verify_token(request.bearer(), tokens.reviewers) is some(reviewer) {
+    return auth.by_proof(reviewer, reviewer_role)
+  }
+
+  proof = auth.verify_key("AUDITOR_TOKEN", request.bearer(), tokens.auditor) catch e {
     return auth.key_unavailable(e)
   }
 

@@ -1,7 +1,6 @@
 // A service that audits a package registry's transparency log. Any number of copies can share the
 // database. NOTES.md has the rules that must always hold.
 
-import keys
 import settings
 import system
 import web
@@ -45,11 +44,7 @@ fn main() {
   system.private_file_modes()
   host = settings.host("HOST") else "127.0.0.1"
   port = settings.port("PORT") else 8080
-  token = Keys.get("AUDITOR_TOKEN") else fail config.invalid("AUDITOR_TOKEN", "it isn't set")
-  if not keys.has_min_size(token, 16) {
-    fail config.invalid("AUDITOR_TOKEN", "it's under 16 bytes, so it could be guessed")
-  }
-
+  tokens = access.tokens_from_settings()
   poller = poller_from_settings()
   http_config = http.Config { max_body: 1024 }  // No route takes a body.
 
@@ -65,7 +60,7 @@ fn main() {
       host,
       port,
       http_config,
-      request => access.sign_in(request, token),
+      request => access.sign_in(request, tokens),
       http.json_errors,
       router => add_routes(edit router, poller),
     )

@@ -857,3 +857,77 @@ test "whatever fails, a download that seems whole has every finding" {
     if reply.end is :status(200) { expect reply.body.lines().size == 1 + story_findings.size }
   })
 }
+
+// ## Reviewers
+
+const ann_token: Str = "the-token-of-ann"
+const bob_token: Str = "bob's:longer token"
+const reviewers: Text = "REVIEWERS=ann:{ann_token},bob:{bob_token}"
+
+fn with_reviewers(scene: fn()) { with_server([reviewers, "POLL_INTERVAL=2s"], scene) }
+
+fn holder_of(token: Str) -> TestClient {
+  as_user("reviewer").with_header("authorization", "Bearer {token}")
+}
+
+fn ann() -> TestClient { holder_of(ann_token) }
+fn bob() -> TestClient { holder_of(bob_token) }
+
+test "a reviewer reads what an auditor does, but only with the exact token" {
+  with_reviewers(() => {
+    for path in ["/status", "/findings.csv"] {
+      for client in [auditor(), ann(), bob()] { expect client.get(path).status() == 200 }
+      for guess in [
+        "ann",
+        "ann:{ann_token}",
+        "{ann_token}x",
+        ann_token.upper_ascii(),
+        "longer token",
+      ] {
+        expect holder_of(guess).get(path).status() == 401
+      }
+    }
+  })
+}
+
+test "the reviewers may be left out, and one may have two tokens" {
+  setting = each("PLAIN=1", "REVIEWERS=", "REVIEWERS=ann:{ann_token},ann:{bob_token}")
+  with_server([setting], () => {
+    expect auditor().get("/status").status() == 200
+    for client in [ann(), bob()] {
+      expect client.get("/status").status() == if setting.contains("ann") { 200 } else { 401 }
+    }
+  })
+}
+
+test "the server won't start with bad reviewers, and doesn't print their tokens" {
+  bad: List<(Text, Text)> = [
+    ("ann:short", "token 1 is under 16 bytes"),
+    ("bob:{bob_token},ann:{ann_token.first_bytes(15)}", "token 2 is under 16 bytes"),
+    ("{ann_token}:ann", "token 1 is under 16 bytes"),
+    ("ann:{ann_token},bob:{ann_token}", "token 2 is repeated"),
+    ("ann:{ann_token},ann:{ann_token}", "token 2 is repeated"),
+    ("ann:{ann_token},bob:{auditor_token}", "token 2 is the same as AUDITOR_TOKEN"),
+    ("{ann_token}", "pair 1 isn't"),
+    (":{ann_token}", "pair 1 isn't"),
+    ("\{ann:{ann_token}}", "pair 1 isn't"),
+    ("ann:", "pair 1 isn't"),
+    (" ", "pair 1 isn't"),
+    ("ann: {ann_token}", "pair 1 isn't"),
+    ("a\nn:{ann_token}", "pair 1 isn't"),
+    ("ann:{ann_token},", "pair 2 isn't"),
+    ("ann:{ann_token}, bob:{bob_token}", "pair 2 isn't"),
+    ("\{\"{ann_token}\":\"a name that is as long as a token\"}", "pair 1 isn't"),
+  ]
+
+  (pairs, reason) = bad[each(0..bad.size)]
+  with_server(["REVIEWERS={pairs}"], autostart: false, () => {
+    run = scenarios.run_command("")
+    expect run.exit_code == 2 and run.stderr.contains("REVIEWERS") and run.stderr.contains(reason)
+    for token in [ann_token.first_bytes(15), bob_token, auditor_token] {
+      expect not run.stderr.contains(token) and not run.stdout.contains(token)
+    }
+
+    expect Peers.asked_at.is_empty()
+  })
+}
