@@ -6,6 +6,6 @@ limits src/main.stet
   may connect to $DATABASE_URL
   may connect to $LOG_URL
 
-  only src/ledger may use server/tables
+  only src/ledger, src/decisions may use server/tables
   only src/access may use settings.Secret.expose
   nobody may use db.unchecked

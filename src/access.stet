@@ -1,5 +1,5 @@
 // Who is calling. Auditors share one token, and all that it allows is reading. Each reviewer has a
-// token of their own.
+// token of their own, and may decide too.
 import keys
 import settings
 import server/auth

@@ -86,5 +86,42 @@ pub Migrations is db.Schema {
         """,
     ),
     db.step("add_finding_backport_of", "alter table finding add column backport_of text"),
+
+    // This has one row, with the number of the last request whose decisions were saved.
+    db.step(
+      "create_decision_counter",
+      """
+        create table decision_counter (
+          is_only_row boolean primary key default true check (is_only_row),
+          last_number bigint not null);
+        insert into decision_counter (last_number) values (0)
+        """,
+    ),
+    db.step(
+      "create_decision",
+      """
+        create table decision (
+          position bigint not null references finding,
+          number bigint not null,
+          from_state text not null,
+          to_state text not null check (to_state in ('open', 'benign', 'confirmed')),
+          reviewer text not null check (reviewer <> ''),
+          decided_at timestamptz not null,
+          note text not null,
+          primary key (position, number),
+          check (from_state <> to_state))
+        """,
+    ),
+    db_rules.on_insert(
+      "decision_follows_the_last",
+      "decision",
+      """
+        new.from_state = coalesce((
+          select to_state from decision where position = new.position and number <> new.number
+          order by number desc limit 1), 'open')
+        """,
+    ),
+    db_rules.on_update("decision_is_never_changed", "decision", "false"),
+    db_rules.on_delete("decision_is_never_removed", "decision", "false"),
   ]
 }

@@ -352,3 +352,8 @@ pub fn findings(start: Int, end: Int, limit: Int) -> List<Finding> {
     order by position limit {limit}
     """)
 }
+
+// Returns those of `positions` that have a finding.
+pub fn flagged_among(edit tx: Tx, positions: [Int]) -> Set<Int> {
+  Set.of(tx.all<Int>("select position from {Finding.rows()} where position = any({positions})"))
+}

@@ -9,18 +9,24 @@ import server/db { Db }
 import server/http
 import ./access
 import ./database
+import ./decisions
 import ./ledger
 import ./log_server { LogServer }
 import ./polling { Poller }
 import ./reports
 
-// The audit's tables are written only a whole batch at a time, by the job that fetched it.
-claim never uses Db.write except [ledger.examine_batch]
+// The audit's tables are written only a whole batch at a time, by the job that fetched it. All else
+// that's written is a reviewer's decisions.
+claim never uses Db.write except [ledger.examine_batch, decisions.decide]
 claim never uses ledger.examine_batch except [polling.Poller.save]
 
-// Every route but the health check needs the token, and none of them changes anything.
+// Every route but the health check needs a token, and only a reviewer's can change anything.
 claim before http.Router.adds(_, route, _) {
-  not route.writes and (route.entry is :credential or route.text == "GET /healthz")
+  if route.text == "POST /decisions" {
+    route.entry is :staff
+  } else {
+    not route.writes and (route.entry is :credential or route.text == "GET /healthz")
+  }
 }
 
 fn poller_from_settings() -> Poller {
@@ -34,7 +40,9 @@ fn poller_from_settings() -> Poller {
 }
 
 fn add_routes(edit router: http.Router<Text>, poller: Poller) {
+  router.ignore_idempotency_keys()  // A repeat of a decision is refused by its `from`.
   reports.add_routes(edit router, poller)
+  decisions.add_routes(edit router)
   router.background(() => poller.run())
   router.health("/healthz", () => true)
 }
@@ -46,7 +54,7 @@ fn main() {
   port = settings.port("PORT") else 8080
   tokens = access.tokens_from_settings()
   poller = poller_from_settings()
-  http_config = http.Config { max_body: 1024 }  // No route takes a body.
+  http_config = http.Config { max_body: 1024, staff_role: access.reviewer_role }
 
   // Check the settings first, since a migration can't be undone.
   http_config.validate(host)

@@ -931,3 +931,175 @@ test "the server won't start with bad reviewers, and doesn't print their tokens"
     expect Peers.asked_at.is_empty()
   })
 }
+
+// ## Decisions
+
+fn move(positions: [Int], from: Str, to: Str, note: Str = "seen") -> Text {
+  json.object()
+    .put("positions", copy positions)
+    .text("from", from)
+    .text("to", to)
+    .text("note", note)
+    .finish()
+}
+
+fn decide(
+  client: TestClient,
+  positions: [Int],
+  from: Str,
+  to: Str,
+  note: Str = "seen",
+) -> scenarios.Reply {
+  client.post("/decisions", move(positions, from, to, note))
+}
+
+fn is_refused(reply: scenarios.Reply, status: Int, position: Int) -> Bool {
+  reply.status() == status and "{reply.text_at("error")} ".contains("position {position} ")
+}
+
+fn saved_decisions() -> List<Text> {
+  test_db.rows("""
+    select concat_ws(' ', position, from_state, to_state, reviewer) from decision
+    order by position, number
+    """)
+    .filter_map(row => row[0])
+}
+
+// The findings are at 1, 2 and 5.
+fn with_story_findings(scene: fn()) {
+  Peers.entries = story
+  with_reviewers(() => {
+    expect catches_up(10s)
+    scene()
+  })
+}
+
+test "only a reviewer decides, whatever the body is" {
+  with_story_findings(() => {
+    for body in [move([1], "open", "benign"), "?", " ".repeat(100_000)] {
+      expect anonymous().post("/decisions", body).status() == 401
+      expect holder_of("a guess at ann's token").post("/decisions", body).status() == 401
+      expect auditor().post("/decisions", body).status() == 403
+    }
+
+    expect saved_decisions().is_empty()
+  })
+}
+
+test "a finding moves between any two states, but only from the one that it's in" {
+  with_story_findings(() => {
+    states = ["open", "benign", "confirmed"]
+    var current = "open"[..], expected = List<Text>()
+    for to in ["benign", "confirmed", "open", "confirmed", "benign", "open"] {
+      for from in states {
+        if from != current and from != to {
+          expect is_refused(decide(bob(), [2], from, to), 409, 2)
+        }
+      }
+
+      expect decide(ann(), [2], current, to).body == `{"decided":1}`
+      expected.push("2 {current} {to} ann")
+      current = to
+    }
+
+    expect saved_decisions() == expected and saved_findings() == story_findings
+  })
+}
+
+test "a refusal names the lowest position with no finding, or else the lowest in another state" {
+  with_story_findings(() => {
+    expect decide(ann(), [5, 2], "open", "benign").int_at("decided") == 2
+    expect is_refused(decide(bob(), [Int.max_value(), 4, 2, 3, 1], "open", "confirmed"), 404, 3)
+    expect is_refused(decide(bob(), [5, 1, 2], "open", "confirmed"), 409, 2)
+    expect is_refused(decide(bob(), [5, 1, 2], "benign", "confirmed"), 409, 1)
+    expect saved_decisions() == ["2 open benign ann", "5 open benign ann"]
+  })
+}
+
+test "a request that's sent again is refused, even with an idempotency key" {
+  with_story_findings(() => {
+    client = ann().with_header("idempotency-key", "0123456789abcdef")
+    expect decide(client, [1], "open", "benign").status() == 200
+    expect is_refused(decide(client, [1], "open", "benign"), 409, 1)
+  })
+}
+
+test "any other body is refused" {
+  with_story_findings(() => {
+    good = move([1], "open", "benign")
+    var bad: List<Text> = ["", "null", "[]", "\{}", "{good}x", good.first_bytes(good.size - 1)]
+    for positions in [
+      "[]",
+      "[1,2,1]",
+      "[-1]",
+      "[1.5]",
+      `["1"]`,
+      "[null]",
+      "1",
+      "null",
+      "[9223372036854775808]",
+    ] {
+      bad.push(good.replace("[1]", positions))
+    }
+
+    for state in [`"open"`, `"closed"`, `"Benign"`, `""`, "1", "null"] {
+      bad.push(good.replace(`"benign"`, state))
+    }
+
+    for note in [
+      `""`,
+      `"a\u0000"`,
+      `"\ud800"`,
+      "1",
+      "null",
+      `"a","note":"b"`,
+      `"a","reviewer":"bob"`,
+    ] {
+      bad.push(good.replace(`"seen"`, note))
+    }
+
+    bad.append([
+      good.replace(`"from":"open",`, ""),
+      move(List.filled_by(1001, at => at), "open", "benign"),
+      move([1], "open", "benign", "{"é".repeat(500)}a"),
+    ])
+
+    for body in bad { expect ann().post("/decisions", body).status() == 400 }
+    expect ann().call_with_bytes("POST", "/decisions", good.bytes.replace("seen", [0xff])).status()
+      == 400
+    expect ann().post("/decisions", good + " ".repeat(64 * 1024)).status() == 413
+    expect saved_decisions().is_empty()
+  })
+}
+
+test "the largest request is read, even if every byte of its note is escaped" {
+  with_story_findings(() => {
+    farthest = List.filled_by(1000, at => Int.max_value() - at)
+    reply = decide(ann(), farthest, "confirmed", "benign", "\u{1}".repeat(1000))
+    expect is_refused(reply, 404, Int.max_value() - 999)
+  })
+}
+
+test "the database refuses a decision that's out of turn, and to change or remove one" {
+  with_story_findings(() => {
+    expect decide(ann(), [1], "open", "benign").status() == 200
+    statements: [Sql; 7] = [
+      "insert into decision values (1, 2, 'open', 'confirmed', 'bob', now(), 'stale')",
+      "insert into decision values (2, 2, 'benign', 'confirmed', 'bob', now(), 'not open')",
+      "insert into decision values (2, 2, 'open', 'open', 'bob', now(), 'no move')",
+      "insert into decision values (2, 2, 'open', 'benign', '', now(), 'no name')",
+      "insert into decision values (3, 2, 'open', 'benign', 'bob', now(), 'no finding')",
+      "update decision set note = 'changed'",
+      "delete from decision",
+    ]
+
+    with db.Pool = db.new_pool(), db.Db = test_db.of_scene() {
+      for statement in statements { expect db.execute(db.unchecked(statement)) fails }
+      _ = db.execute(
+        db.unchecked("insert into decision values (1, 2, 'benign', 'open', 'bob', now(), 'fine')")
+      )
+    }
+
+    expect saved_decisions() == ["1 open benign ann", "1 benign open bob"]
+  })
+}
