@@ -13,7 +13,7 @@ import ./ledger
 pub type State = open | benign | confirmed
 pub State is Row
 
-// The decisions of one request share its `number`.
+// Requests are numbered from 1, and the decisions of one share its `number`.
 pub data Decision is Row {
   position: Int,
   number: Int,
@@ -28,11 +28,27 @@ Decision is tables.Shared { name = "decision" }
 
 pub fn state_after(latest: Decision?) -> State { latest?.to_state else :open }
 
-// Returns the latest decision of each of `positions` that had one, as of request `last_number`.
-pub fn latest(edit tx: Tx, positions: [Int], last_number: Int) -> Map<Int, Decision> {
+// Returns the number of the last request that was saved. Any that's saved later has a higher one.
+pub fn last_number(edit tx: Tx) -> Int {
+  row.required(tx.one<Int>("select last_number from {Counter.rows()}"))
+}
+
+// Returns up to `limit` of the decisions that follow `previous`, by position and then oldest first,
+// as of the request numbered `as_of`.
+pub fn after(previous: Decision?, as_of: Int, limit: Int) -> List<Decision> {
+  db.all<Decision>("""
+    select * from {Decision.rows()}
+    where (position, number) > ({previous?.position else 0}, {previous?.number else 0})
+      and number <= {as_of}
+    order by position, number limit {limit}
+    """)
+}
+
+// Returns the latest decision of each of `positions` that had one, as of the request `as_of`.
+pub fn latest(edit tx: Tx, positions: [Int], as_of: Int) -> Map<Int, Decision> {
   found = tx.all<Decision>("""
     select distinct on (position) * from {Decision.rows()}
-    where position = any({positions}) and number <= {last_number}
+    where position = any({positions}) and number <= {as_of}
     order by position desc, number desc
     """)
 

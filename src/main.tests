@@ -73,7 +73,7 @@ test "a new audit starts at position 0" {
 test "only the auditors' token opens the reports" {
   with_server(() => {
     stranger = as_user("stranger").with_header("authorization", "Bearer a guess at the token")
-    for path in ["/status", "/findings.csv"] {
+    for path in ["/status", "/findings.csv", "/decisions.csv"] {
       expect auditor().get(path).status() == 200
       expect anonymous().get(path).status() == 401
       expect stranger.get(path).status() == 401
@@ -90,7 +90,9 @@ test "a token that's nearly right is refused" {
       auditor_token.upper_ascii(),
     ] {
       stranger = as_user("stranger").with_header("authorization", "Bearer {guess}")
-      for path in ["/status", "/findings.csv"] { expect stranger.get(path).status() == 401 }
+      for path in ["/status", "/findings.csv", "/decisions.csv"] {
+        expect stranger.get(path).status() == 401
+      }
     }
   })
 }
@@ -123,7 +125,7 @@ test "the token goes into no reply, log line, table or request to the log" {
     since = scenarios.checkpoint()
     Peers.entries = ["pad 1 first-digest", "pad 1 second-digest"]
     expect catches_up(2m)
-    for path in ["/status", "/findings.csv", "/healthz", "/nowhere"] {
+    for path in ["/status", "/findings.csv", "/decisions.csv", "/healthz", "/nowhere"] {
       for client in [auditor(), anonymous()] { expect not client.get(path).contains(auditor_token) }
     }
 
@@ -778,13 +780,16 @@ test "another error is shown in place of a stall" {
 
 // ## The spreadsheet
 
-const header: Str = "kind,package,position,version,digest,earlier_position,earlier_version,earlier_digest,detail,backport_of"
+const header: Str = "kind,package,position,version,digest,earlier_position,earlier_version,earlier_digest,detail,backport_of,state,reviewer,decided_at,note"
 
 fn downloaded_rows() -> List<List<Text>> {
-  reply = auditor().get("/findings.csv")
+  rows_of(auditor().get("/findings.csv"), "findings.csv", header)
+}
+
+fn rows_of(reply: scenarios.Reply, file_name: Str, columns: Str) -> List<List<Text>> {
   expect reply.status() == 200 and reply.header("content-type") == "text/csv; charset=utf-8"
-  expect reply.header("content-disposition").contains("findings.csv")
-  expect reply.body.starts_with("\u{feff}{header}\r\n")
+  expect reply.header("content-disposition").contains(file_name)
+  expect reply.body.starts_with("\u{feff}{columns}\r\n")
   copy csv.rows(reply.body, ',')[1..]
 }
 
@@ -797,9 +802,9 @@ test "a row names the package, both positions, both versions and both digests" {
   with_server(() => {
     expect catches_up(10s)
     expect downloaded_rows().map(row => row.join("|")) == [
-      "regression|pad|1|'1.9|sha256:b2|0|'1.10|sha256:a1||",
-      "changed_digest|pad|2|'1.10.0|sha256:c3|0|'1.10|sha256:a1||",
-      `unreadable||3||||||"kind": is needed, in {"position":3}|`,
+      "regression|pad|1|'1.9|sha256:b2|0|'1.10|sha256:a1|||open|||",
+      "changed_digest|pad|2|'1.10.0|sha256:c3|0|'1.10|sha256:a1|||open|||",
+      `unreadable||3||||||"kind": is needed, in {"position":3}||open|||`,
     ]
   })
 }
@@ -809,7 +814,7 @@ test "a backport is a regression whose row names the version that it follows" {
   with_server(() => {
     expect catches_up(10s)
     expect downloaded_rows().map(row => row.join("|"))
-      == ["regression|pad|2|'1.10.1|c|1|2|b||'1.10"]
+      == ["regression|pad|2|'1.10.1|c|1|2|b||'1.10|open|||"]
   })
 }
 
@@ -818,7 +823,7 @@ test "what a maintainer wrote can't run as a formula, or break out of its cell" 
   with_server(() => {
     expect catches_up(10s)
     expect downloaded_rows().map(row => row.join("|"))
-      == ["changed_digest|'=cmd()|1|1|'@sum(1)|0|1|é,\"\nx||"]
+      == ["changed_digest|'=cmd()|1|1|'@sum(1)|0|1|é,\"\nx|||open|||"]
   })
 }
 
@@ -827,7 +832,7 @@ test "a name or a digest that looks like a number stays as it was written" {
   with_server(() => {
     expect catches_up(10s)
     expect downloaded_rows().map(row => row.join("|"))
-      == ["changed_digest|'007|1|1|'1e5|0|1|'00123||"]
+      == ["changed_digest|'007|1|1|'1e5|0|1|'00123|||open|||"]
   })
 }
 
@@ -875,7 +880,7 @@ fn bob() -> TestClient { holder_of(bob_token) }
 
 test "a reviewer reads what an auditor does, but only with the exact token" {
   with_reviewers(() => {
-    for path in ["/status", "/findings.csv"] {
+    for path in ["/status", "/findings.csv", "/decisions.csv"] {
       for client in [auditor(), ann(), bob()] { expect client.get(path).status() == 200 }
       for guess in [
         "ann",
@@ -1101,5 +1106,108 @@ test "the database refuses a decision that's out of turn, and to change or remov
     }
 
     expect saved_decisions() == ["1 open benign ann", "1 benign open bob"]
+  })
+}
+
+// ## Decisions in the sheets
+
+fn downloaded_decisions() -> List<List<Text>> {
+  rows_of(
+    auditor().get("/decisions.csv"),
+    "decisions.csv",
+    "position,from,to,reviewer,decided_at,note",
+  )
+}
+
+test "one sheet has each finding's latest decision, and the other has them all" {
+  with_story_findings(() => {
+    expect downloaded_decisions().is_empty()
+    began = Clock.now()
+    expect decide(ann(), [5, 2], "open", "benign", "first").status() == 200
+    wait(1500ms)
+    expect decide(bob(), [2], "benign", "open", "second").status() == 200
+
+    listed = downloaded_decisions()
+    (first, second) = (listed[0][4], listed[1][4])
+    expect listed.map(row => row.join("|")) == [
+      "2|open|benign|ann|{first}|first",
+      "2|benign|open|bob|{second}|second",
+      "5|open|benign|ann|{first}|first",
+    ]
+    expect downloaded_rows().map(row => row[10..].join("|"))
+      == ["open|||", "open|bob|{second}|second", "benign|ann|{first}|first"]
+
+    // JSON is how /status writes a time.
+    times = [first, second].map(text => json.decode<Moment>(json.quote(text)))
+    expect json.encode(times) == json.encode([first, second])
+    expect began <= times[0] and times[0] + 1500ms <= times[1] <= Clock.now()
+  })
+}
+
+test "both sheets guard a reviewer's name and note, and otherwise keep them as written" {
+  Peers.entries = ["?"]
+  notes: List<(Text, Text)> = [
+    ("=cmd()", "'=cmd()"),
+    ("007", "'007"),
+    ("a,\"b\"\n@c", "a,\"b\"\n'@c"),
+    (" \u{fffd} ", " \u{fffd} "),
+    ("é".repeat(500), "é".repeat(500)),
+  ]
+
+  (note, cell) = notes[each(0..notes.size)]
+  with_server(["REVIEWERS=@zoë:{ann_token}"], () => {
+    expect catches_up(10s)
+    expect decide(ann(), [0], "open", "benign", note).status() == 200
+    expect downloaded_rows() is [row] and row[11] == "'@zoë" and row[13] == cell
+    expect downloaded_decisions() is [listed] and listed[3] == "'@zoë" and listed[5] == cell
+  })
+}
+
+test "a download that takes several queries shows the moment at which it began" {
+  set_time_limit(120s)
+  Peers.entries = List.filled(1001, "?")
+  path = each("/findings.csv", "/decisions.csv")
+  with_reviewers(() => {
+    expect catches_up(10s)
+
+    // The first query of the decisions ends between two of position 499.
+    expect decide(ann(), List.filled_by(1000, at => at), "open", "benign").int_at("decided") == 1000
+    expect decide(bob(), [499], "benign", "confirmed").status() == 200
+    expect downloaded_decisions().map(row => "{row[0]} {row[1]} {row[2]} {row[3]}")
+      == saved_decisions()
+    before = auditor().get(path).body
+
+    // The request is saved while the download waits for its second answer from the database.
+    set_peer("sql", :slow(1s))
+    tasks.all(
+      () => { expect auditor().get(path).body == before },
+      () => {
+        wait(1500ms)
+        set_peer("sql", :ok)
+        expect decide(bob(), [0, 600, 999], "benign", "open").status() == 200
+      },
+    )
+
+    expect auditor().get(path).body != before
+  })
+}
+
+test "a reviewer's token goes into no reply, log line, table or request to the log" {
+  with_story_findings(() => {
+    since = scenarios.checkpoint()
+    kill()
+    start([])
+    for _ in 0..2 {
+      expect not decide(ann(), [1], "open", "benign", "a marked note").contains(ann_token)
+    }
+
+    for path in ["/status", "/findings.csv", "/decisions.csv", "/healthz", "/nowhere"] {
+      for client in [ann(), auditor(), anonymous()] {
+        expect not client.get(path).contains(ann_token)
+      }
+    }
+
+    expect since.places_reached(ann_token).is_empty()
+    expect since.places_reached("a marked note") == [:peer("sql")]
   })
 }

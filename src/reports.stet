@@ -1,17 +1,20 @@
 // The routes that auditors read.
 import csv
+import error
 import json { Json }
 import tasks
 import server/db { Tx }
 import server/http { SignedIn }
 import server/sheets
 import server/verbs { Verbs }
+import ./decisions { Decision }
 import ./ledger { Finding }
 import ./polling { Poller }
 
 pub fn add_routes(edit router: http.Router<Text>, poller: Poller) {
   router.query("GET /status", (_: SignedIn<Text>, edit tx: Tx) => status_of(edit tx, poller))
   router.stream("GET /findings.csv", download_findings)
+  router.stream("GET /decisions.csv", download_decisions)
 }
 
 data Status { next_position: Int, polled_at: Moment?, last_error: Text? }
@@ -22,21 +25,31 @@ fn status_of(edit tx: Tx, poller: Poller) -> Status {
   Status { next_position: cursor.next_position, polled_at: cursor.polled_at, last_error }
 }
 
+// ## The findings
+
+// A row of the sheet, with the finding's latest decision.
+data Reviewed { finding: Finding, decision: Decision? }
+
 // Versions are marked as codes, or a spreadsheet would show 1.10 as 1.1.
-table Column       | format: csv.ColumnFormat {
-  kind             | :words
-  package          | :words
-  position         | :general
-  version          | :codes
-  digest           | :words
-  earlier_position | :general
-  earlier_version  | :codes
-  earlier_digest   | :words
-  detail           | :words
-  backport_of      | :codes
+table FindingColumn | format: csv.ColumnFormat {
+  kind              | :words
+  package           | :words
+  position          | :general
+  version           | :codes
+  digest            | :words
+  earlier_position  | :general
+  earlier_version   | :codes
+  earlier_digest    | :words
+  detail            | :words
+  backport_of       | :codes
+  state             | :words
+  reviewer          | :words
+  decided_at        | :general
+  note              | :words
 }
 
-fn Column.cell(self, finding: Finding) -> Text? {
+fn FindingColumn.cell(self, row: Reviewed) -> Text? {
+  finding = row.finding
   match self {
     :kind => copy finding.kind.name
     :package => finding.package
@@ -48,36 +61,108 @@ fn Column.cell(self, finding: Finding) -> Text? {
     :earlier_digest => finding.earlier_digest
     :detail => finding.detail
     :backport_of => finding.backport_of
+    :state => copy decisions.state_after(row.decision).name
+    :reviewer => row.decision?.reviewer
+    :decided_at => row.decision.map(decision => "{decision.decided_at}")
+    :note => row.decision?.note
   }
 }
 
-const findings_per_query = 500
+// Findings behind the cursor never change, and nor do decisions up to the last number. So the sheet
+// is as of the start of the download, though no transaction stays open.
+fn download_findings(_: SignedIn<Text>, edit out: http.Stream) {
+  (end, as_of) = tasks.limit_waits(
+    query_time_limit,
+    () => db.snapshot(tx => (ledger.cursor(edit tx).next_position, decisions.last_number(edit tx))),
+  )
+
+  var start = 0
+  send_sheet(
+    edit out,
+    "findings.csv",
+    FindingColumn.all.map(column => (copy column.name, column.format)),
+    sheet => {
+      rows = reviewed_findings(start, end, as_of)
+      start = (rows.last() else return false).finding.position + 1
+      for row in rows {
+        sheet.write_row(FindingColumn.all.map(column => column.cell(row) else ""))
+      }
+
+      true
+    },
+  )
+}
+
+fn reviewed_findings(start: Int, end: Int, as_of: Int) -> List<Reviewed> {
+  findings = ledger.findings(start, end, rows_per_query)
+  positions = findings.map(finding => finding.position)
+  latest = db.snapshot(tx => decisions.latest(edit tx, positions, as_of))
+  findings.map(finding => Reviewed { finding, decision: latest.get(finding.position) })
+}
+
+// ## The decisions
+
+table DecisionColumn | format: csv.ColumnFormat {
+  position           | :general
+  from               | :words
+  to                 | :words
+  reviewer           | :words
+  decided_at         | :general
+  note               | :words
+}
+
+fn DecisionColumn.cell(self, decision: Decision) -> Text {
+  match self {
+    :position => "{decision.position}"
+    :from => copy decision.from_state.name
+    :to => copy decision.to_state.name
+    :reviewer => decision.reviewer
+    :decided_at => "{decision.decided_at}"
+    :note => decision.note
+  }
+}
+
+fn download_decisions(_: SignedIn<Text>, edit out: http.Stream) {
+  as_of =
+    tasks.limit_waits(query_time_limit, () => db.snapshot(tx => decisions.last_number(edit tx)))
+  var previous: Decision? = none
+  send_sheet(
+    edit out,
+    "decisions.csv",
+    DecisionColumn.all.map(column => (copy column.name, column.format)),
+    sheet => {
+      rows = decisions.after(previous, as_of, rows_per_query)
+      previous = rows.last() else return false
+      for row in rows {
+        sheet.write_row(DecisionColumn.all.map(column => column.cell(row)))
+      }
+
+      true
+    },
+  )
+}
+
+// ## Sending a sheet
+
+const rows_per_query = 500
 const query_time_limit = 30s
 
 // Excel needs this to read the file as UTF-8.
 const byte_order_mark: Str = "\u{feff}"
 
-// The sheet is sent as it's read, so it may be any size. Findings behind the cursor never change,
-// so it's complete as of the start of the download, though no transaction stays open.
-fn download_findings(_: SignedIn<Text>, edit out: http.Stream) {
-  end = tasks.limit_waits(
-    query_time_limit,
-    () => db.snapshot(tx => ledger.cursor(edit tx)),
-  ).next_position
-  out.send_with(http.bytes(200, sheets.content_type, []).as_attachment("findings.csv"), body => {
-    var sheet = csv.Writer.for_people(',', Column.all.map(column => column.format))
-    sheet.write_row(Column.all.map(column => copy column.name))
+// The sheet is sent as it's read, so it may be any size. `write_more` adds the next rows, or
+// returns false at the end.
+fn send_sheet(
+  edit out: http.Stream,
+  file_name: Str,
+  columns: [(Text, csv.ColumnFormat)],
+  write_more: fn(edit csv.Writer) -> Bool fails error.Error,
+) {
+  out.send_with(http.bytes(200, sheets.content_type, []).as_attachment(file_name), body => {
+    var sheet = csv.Writer.for_people(',', columns.map(((_, format)) => format))
+    sheet.write_row(columns.map(((name, _)) => name))
     body.add("{byte_order_mark}{sheet.take_text()}")
-
-    var start = 0
-    loop {
-      findings =
-        tasks.limit_waits(query_time_limit, () => ledger.findings(start, end, findings_per_query))
-      start = (findings.last() else break).position + 1
-      for finding in findings {
-        sheet.write_row(Column.all.map(column => column.cell(finding) else ""))
-      }
-
+    while tasks.limit_waits(query_time_limit, () => write_more(edit sheet)) {
       body.add(sheet.take_text())
     }
   })
