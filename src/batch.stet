@@ -80,7 +80,7 @@ fn mark_bad_bytes(body: [u8]) -> Text {
 
 // Postgres can't store a NUL, or index a text of any size. U+FFFD is what any bad byte or broken
 // escape is read as, so two names that have it could differ in the log and still be equal here.
-type Name = Text
+pub type Name = Text
   where 1 <= it.size <= 1000 and not it.has('\0') and not it.contains("\u{fffd}"),
     "must be 1 to 1000 bytes of valid text, with no NUL"
 

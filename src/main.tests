@@ -1211,3 +1211,130 @@ test "a reviewer's token goes into no reply, log line, table or request to the l
     expect since.places_reached("a marked note") == [:peer("sql")]
   })
 }
+
+// ## Filters
+
+fn filtered_rows(query: Str) -> List<List<Text>> {
+  rows_of(auditor().get("/findings.csv?{query}"), "findings.csv", header)
+}
+
+fn filtered_positions(query: Str) -> Text { filtered_rows(query).map(row => row[2]).join(" ") }
+
+// This goes only by what the full sheet shows.
+fn shows(row: [Text], parameter: Str) -> Bool {
+  match parameter.split('=').list() {
+    ["state", state] => row[10] == state
+    ["kind", kind] => row[0] == kind
+    ["package", package] => row[1] == package
+    ["backport", answer] => row[9].is_empty() == (answer == "no")
+    ["start", first] => (row[2].to_int() else panic("it's a position"))
+      >= (first.to_int() else panic("it's a position"))
+    else => parameter.is_empty()
+  }
+}
+
+test "with any filters, the sheet has exactly the full sheet's rows that match, in order" {
+  set_time_limit(120s)
+  for package in ["a", "ab"] {
+    for entry in ["1.0 x", "2 x", "1.1 x", "0.1 x", "2 y", "1.2 x"] {
+      Peers.entries.push("{package} {entry}")
+    }
+
+    Peers.entries.push("?")
+  }
+
+  choices: List<List<Text>> = [
+    ["", "state=open", "state=benign", "state=confirmed"],
+    ["", "kind=regression", "kind=changed_digest", "kind=unreadable"],
+    ["", "package=a", "package=ab"],
+    ["", "backport=yes", "backport=no"],
+    ["", "start=5"],
+  ]
+
+  var queries: List<List<Text>> = [[]]
+  for parameters in choices {
+    queries = queries.flat_map(query => parameters.map(parameter => query + [parameter]))
+  }
+
+  with_reviewers(() => {
+    expect catches_up(10s)
+    expect decide(ann(), [2, 3, 6, 9, 11], "open", "benign").status() == 200
+    expect decide(ann(), [4, 12, 13], "open", "confirmed").status() == 200
+    expect decide(bob(), [3, 9], "benign", "open").status() == 200
+    all = downloaded_rows()
+    expect all.size == 10
+    for query in queries {
+      expect filtered_rows(query.filter(parameter => not parameter.is_empty()).join("&"))
+        == all.filter(row => query.all(parameter => shows(row, parameter)))
+    }
+  })
+}
+
+test "a filter finds rows beyond any number of queries that match nothing" {
+  Peers.entries = List.filled(1001, "?")
+  Peers.entries.append(["a 1 x", "a 1 y"])
+  with_server(() => {
+    expect catches_up(10s)
+    expect filtered_positions("package=a") == "1002"
+    expect filtered_positions("start=1000") == "1000 1002"
+    expect filtered_positions("start={Int.max_value()}") == ""
+  })
+}
+
+test "a package is found by just its own name, and not by its guarded cell" {
+  names: List<Text> = [
+    "=a",
+    "'=a",
+    "a+b",
+    "a%",
+    "a_",
+    "a&b=c",
+    "a?b;c",
+    "é",
+    "e\u{301}",
+    "é".repeat(500),
+  ]
+  for name in names { Peers.entries.append(["{name} 1 x", "{name} 1 y"]) }
+  with_server(() => {
+    expect catches_up(10s)
+    for at, name in names {
+      expect filtered_positions("package={name.percent_encode()}") == "{at * 2 + 1}"
+    }
+  })
+}
+
+test "an unknown or repeated parameter, or an empty or bad value, is refused" {
+  with_server(() => {
+    var bad: List<Text> = [
+      "color",
+      "=open",
+      "State=open",
+      "state=open&color=",
+      "state[]=open",
+      "state=Open",
+      "state=open,benign",
+      "kind=backport",
+      "backport=true",
+      "start=1.5",
+      "start=x",
+      "start=9223372036854775808",
+      "package=%00",
+      "package=%ff",
+      "package={"a".repeat(1001)}",
+      "start=1&%73tart=1",
+    ]
+
+    for good in ["state=open", "kind=regression", "package=a", "backport=no", "start=0"] {
+      expect filtered_rows(good).is_empty()
+      name = good.cut('=').0
+      bad.append(["{name}", "{name}=", "{good}&{good}", "{name}=&{good}", "{good}&{name}="])
+    }
+
+    for query in bad {
+      expect auditor().get("/findings.csv?{query}").status() == 400
+      expect anonymous().get("/findings.csv?{query}").status() == 401
+    }
+
+    expect auditor().get("/decisions.csv?start=1").status() == 400
+  })
+}

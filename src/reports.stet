@@ -3,12 +3,14 @@ import csv
 import error
 import json { Json }
 import tasks
+import url
 import server/db { Tx }
 import server/http { SignedIn }
 import server/sheets
 import server/verbs { Verbs }
-import ./decisions { Decision }
-import ./ledger { Finding }
+import ./batch
+import ./decisions { Decision, Position, State }
+import ./ledger { Finding, FindingKind }
 import ./polling { Poller }
 
 pub fn add_routes(edit router: http.Router<Text>, poller: Poller) {
@@ -68,29 +70,54 @@ fn FindingColumn.cell(self, row: Reviewed) -> Text? {
   }
 }
 
+type YesOrNo = yes | no
+
+data Filter {
+  state: State? = none,
+  kind: FindingKind? = none,
+  package: batch.Name? = none,
+  backport: YesOrNo? = none,
+  start: Position = 0,
+}
+
+Filter is http.Query { null_is_none = false }
+
+// `start` isn't tested here, since no row before it is read.
+fn Filter.matches(self, row: Reviewed) -> Bool {
+  finding = row.finding
+  (@state is none or @state == decisions.state_after(row.decision))
+    and (@kind is none or @kind == finding.kind)
+    and (@package is not some(package) or finding.package == package)
+    and (@backport is none or (@backport == :yes) == (finding.backport_of is not none))
+}
+
 // Findings behind the cursor never change, and nor do decisions up to the last number. So the sheet
 // is as of the start of the download, though no transaction stays open.
-fn download_findings(_: SignedIn<Text>, edit out: http.Stream) {
+fn download_findings(
+  _: SignedIn<Text>,
+  edit out: http.Stream,
+  request: http.Request,
+  filter: Filter,
+) {
+  allow_only_parameters(request, ["state", "kind", "package", "backport", "start"])
   (end, as_of) = tasks.limit_waits(
     query_time_limit,
     () => db.snapshot(tx => (ledger.cursor(edit tx).next_position, decisions.last_number(edit tx))),
   )
 
-  var start = 0
-  send_sheet(
-    edit out,
-    "findings.csv",
-    FindingColumn.all.map(column => (copy column.name, column.format)),
-    sheet => {
-      rows = reviewed_findings(start, end, as_of)
-      start = (rows.last() else return false).finding.position + 1
-      for row in rows {
+  var start: Int = filter.start
+  columns = FindingColumn.all.map(column => (copy column.name, column.format))
+  send_sheet(edit out, "findings.csv", columns, sheet => {
+    rows = reviewed_findings(start, end, as_of)
+    start = (rows.last() else return false).finding.position + 1
+    for row in rows {
+      if filter.matches(row) {
         sheet.write_row(FindingColumn.all.map(column => column.cell(row) else ""))
       }
+    }
 
-      true
-    },
-  )
+    true
+  })
 }
 
 fn reviewed_findings(start: Int, end: Int, as_of: Int) -> List<Reviewed> {
@@ -122,24 +149,21 @@ fn DecisionColumn.cell(self, decision: Decision) -> Text {
   }
 }
 
-fn download_decisions(_: SignedIn<Text>, edit out: http.Stream) {
+fn download_decisions(_: SignedIn<Text>, edit out: http.Stream, request: http.Request) {
+  allow_only_parameters(request, [])
   as_of =
     tasks.limit_waits(query_time_limit, () => db.snapshot(tx => decisions.last_number(edit tx)))
   var previous: Decision? = none
-  send_sheet(
-    edit out,
-    "decisions.csv",
-    DecisionColumn.all.map(column => (copy column.name, column.format)),
-    sheet => {
-      rows = decisions.after(previous, as_of, rows_per_query)
-      previous = rows.last() else return false
-      for row in rows {
-        sheet.write_row(DecisionColumn.all.map(column => column.cell(row)))
-      }
+  columns = DecisionColumn.all.map(column => (copy column.name, column.format))
+  send_sheet(edit out, "decisions.csv", columns, sheet => {
+    rows = decisions.after(previous, as_of, rows_per_query)
+    previous = rows.last() else return false
+    for row in rows {
+      sheet.write_row(DecisionColumn.all.map(column => column.cell(row)))
+    }
 
-      true
-    },
-  )
+    true
+  })
 }
 
 // ## Sending a sheet
@@ -149,6 +173,14 @@ const query_time_limit = 30s
 
 // Excel needs this to read the file as UTF-8.
 const byte_order_mark: Str = "\u{feff}"
+
+// The library ignores an unknown parameter, so a misspelled filter would let every row through.
+fn allow_only_parameters(request: http.Request, names: [Str]) {
+  query = request.target().cut('?').1 else return
+  if not url.parse_query(query).all(parameter => names.has(parameter.name)) {
+    fail error.bad_request("the query has an unknown parameter")
+  }
+}
 
 // The sheet is sent as it's read, so it may be any size. `write_more` adds the next rows, or
 // returns false at the end.
