@@ -1338,3 +1338,190 @@ test "an unknown or repeated parameter, or an empty or bad value, is refused" {
     expect auditor().get("/decisions.csv?start=1").status() == 400
   })
 }
+
+// ## Working through the findings, from start to end
+
+// Returns the cells in `columns` of each row.
+fn cells(rows: [List<Text>], columns: [Int]) -> List<Text> {
+  rows.map(row => columns.map(column => row[column]).join(" ").trim())
+}
+
+test "reviewers set backports aside, and go on deciding as the log grows" {
+  Peers.entries = [
+    "pad 1.9.0 A",
+    "pad 2.0.0 B",
+    "pad 1.9.2 C",
+    "pad 1.9.1 D",
+    "pad 1.10.0 E",
+    "pad 2.0.0-rc.1 F",
+    "pad 2.0.0 X",
+    `"kind":"note"`,
+    "@s/ink 3 G",
+    "@s/ink 2.5 H",
+  ]
+
+  with_reviewers(() => {
+    expect catches_up(10s)
+    expect cells(downloaded_rows(), [2, 0, 10, 9]) == [
+      "2 regression open '1.9.0",
+      "3 regression open",
+      "4 regression open '1.9.2",
+      "5 regression open",
+      "6 changed_digest open",
+      "7 unreadable open",
+      "9 regression open",
+    ]
+
+    expect filtered_positions("backport=yes") == "2 4"
+    expect filtered_positions("state=open&backport=no") == "3 5 6 7 9"
+    expect filtered_positions("kind=regression&package=pad&start=4") == "4 5"
+    expect filtered_positions("package=%40s%2Fink") == "9"
+    expect filtered_rows("package=Pad").is_empty() and filtered_rows("start=99").is_empty()
+    for query in [
+      "state=closed", "start=-1", "package=", "color=red", "kind=regression&kind=unreadable",
+    ] {
+      expect auditor().get("/findings.csv?{query}").status() == 400
+    }
+
+    maintained = move([4, 2], "open", "benign", "1.x is maintained")
+    expect anonymous().post("/decisions", maintained).status() == 401
+    expect auditor().post("/decisions", maintained).status() == 403
+    reply = ann().post("/decisions", maintained)
+    expect reply.status() == 200 and reply.body == `{"decided":2}`
+    expect is_refused(ann().post("/decisions", maintained), 409, 2)
+    benign = filtered_rows("state=benign")
+    expect cells(benign, [2, 11, 13]) == ["2 ann 1.x is maintained", "4 ann 1.x is maintained"]
+    expect benign.all(row => row[12].starts_with("2027-03-01T09:")) and downloaded_rows().size == 7
+
+    expect is_refused(decide(bob(), [3, 4], "open", "confirmed"), 409, 4)
+    expect is_refused(decide(bob(), [10, 8, 4], "open", "confirmed"), 404, 8)
+    expect decide(bob(), [3, 3], "open", "confirmed").status() == 400
+    expect decide(bob(), [], "open", "confirmed").status() == 400
+    expect decide(bob(), [3], "open", "confirmed", "").status() == 400
+    expect decide(bob(), [3], "open", "open").status() == 400
+    expect filtered_positions("state=open") == "3 5 6 7 9" and downloaded_decisions().size == 2
+
+    expect decide(bob(), [4], "benign", "open", "=check this").status() == 200
+    expect decide(ann(), [6], "open", "benign").status() == 200
+    kill()
+    start([])
+    expect cells(downloaded_rows(), [2, 10, 11, 13])[2] == "4 open bob '=check this"
+    expect cells(downloaded_decisions(), [0, 3, 5])
+      == ["2 ann 1.x is maintained", "4 ann 1.x is maintained", "4 bob '=check this", "6 ann seen"]
+
+    Peers.entries.append(["pad 1.9.2", "pad 1.9.1.1 J", "pad 2.0.0 Y"])
+    expect catches_up(1m)
+    expect cells(filtered_rows("start=10"), [2, 0, 10, 5, 9])
+      == ["11 regression open 6 '1.9.1", "12 changed_digest open 6"]
+    expect cells(downloaded_rows(), [2, 9])[2] == "4 '1.9.2"
+
+    // test/reviewers.py does this through two copies.
+    wanted = [[3, 5], [5, 9]]
+    replies = tasks.map_index(
+      2,
+      at => decide(if at == 0 { ann() } else { bob() }, wanted[at], "open", "confirmed"),
+    )
+    winner = if replies[0].status() == 200 { 0 } else { 1 }
+    expect replies[winner].status() == 200 and is_refused(replies[1 - winner], 409, 5)
+    expect filtered_positions("state=confirmed") == "{wanted[winner][0]} {wanted[winner][1]}"
+    expect downloaded_decisions().size == 6
+  })
+}
+
+test "a finding from before there were decisions is open, and isn't a backport" {
+  Peers.entries = ["pad 1.9.0 A", "pad 2.0.0 B", "pad 1.9.2 C", "pad 1.9.3 D"]
+  examined: Sql = """
+    update log_cursor set next_position = 3;
+    insert into last_entry (position, package, version, digest) values (2, 'pad', '1.9.2', 'C');
+    insert into version_history values
+      ('pad', decode('03013103013902', 'hex'), 0, '1.9.0', 'A', false, true),
+      ('pad', decode('03013202', 'hex'), 1, '2.0.0', 'B', false, true),
+      ('pad', decode('03013103013903013202', 'hex'), 2, '1.9.2', 'C', false, true);
+    insert into finding values (2, 'regression', 'pad', '1.9.2', 'C', 1, '2.0.0', 'B', null)
+    """
+
+  log_url = "LOG_URL={peer_address("log")}"
+  test_db.run(
+    main,
+    database.Migrations.steps[..10],
+    settings: [log_url],
+    inserts: [examined],
+    () => {
+      expect catches_up(10s)
+      expect cells(downloaded_rows(), [2, 10, 9]) == ["2 open", "3 open '1.9.2"]
+      expect decide(auditor(), [2], "open", "benign").status() == 403
+
+      kill()
+      start([reviewers])
+      expect decide(ann(), [2], "open", "benign").status() == 200
+    },
+  )
+}
+
+// ## Decisions that race or fail
+
+test "of reviewers who decide a finding at the same time, just one does" {
+  set_time_limit(120s)
+  with_story_findings(() => {
+    wanted = [[1, 2], [5, 2], [2, 1]]
+    replies = simulate(only: [], () => {
+      tasks.map_index(
+        3,
+        at => decide(if at == 0 { ann() } else { bob() }, wanted[at], "open", "benign", "{at}"),
+      )
+    })
+
+    winner = replies.find_where(reply => reply.status() == 200) else panic("one of them decides")
+    expect replies.count(reply => reply.status() == 409) == 2
+    expect cells(downloaded_decisions(), [0, 5])
+      == wanted[winner].sorted().map(at => "{at} {winner}")
+  })
+}
+
+test "whatever fails, a request is saved whole or not at all, and is kept if it got 200" {
+  set_time_limit(5m)
+  Peers.entries = story
+  with_server([reviewers], () => {
+    expect catches_up(10s)
+    expect decide(ann(), [2, 5], "open", "benign").status() == 200
+    earlier = saved_decisions()
+    reply = simulate(() => decide(bob(), [5, 2], "benign", "confirmed"))
+
+    kill()
+    start([])
+    whole = [earlier[0], "2 benign confirmed bob", earlier[1], "5 benign confirmed bob"]
+    saved = saved_decisions()
+    match reply.end {
+      :status(200) => expect saved == whole
+      :status(400..=499) => expect false
+      else => expect saved == whole or saved == earlier
+    }
+
+    // A reviewer who had no answer can safely ask again.
+    expect decide(bob(), [5, 2], "benign", "confirmed").status()
+      == if saved == whole { 409 } else { 200 }
+    expect saved_decisions() == whole and saved_findings() == story_findings
+  })
+}
+
+test "whatever fails, a download that seems whole has every decision" {
+  set_time_limit(5m)
+  Peers.entries = story
+  path = each("/findings.csv?state=benign", "/decisions.csv")
+  with_server([reviewers], () => {
+    expect catches_up(10s)
+    expect decide(ann(), [2, 5], "open", "benign").status() == 200
+    whole = auditor().get(path).body
+    reply = simulate(() => auditor().get(path))
+    if reply.end is :status(200) { expect reply.body == whole }
+  })
+}
+
+test "a lock on the cursor doesn't hold up a decision" {
+  with_story_findings(() => {
+    while_locked("lock table log_cursor", 5s, () => {
+      asked = Clock.monotonic()
+      expect decide(ann(), [1], "open", "benign").status() == 200 and Clock.monotonic() - asked < 1s
+    })
+  })
+}
