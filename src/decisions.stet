@@ -79,6 +79,34 @@ data Request is Json { positions: Positions, from: State, to: State, note: Note 
 data Decided is Json { decided: Int }
 
 fn decide(reviewer: Staff<Text>, edit tx: Tx, request: Request) -> Decided {
+  // The findings' states are read once it's this request's turn, and none is left out.
+  claim before latest(_, positions, as_of) {
+    positions == request.positions and last take_turn(_) returned turn and as_of == turn.number
+  }
+
+  // A request that's refused saves nothing, and one that's answered has saved once.
+  claim save.calls.size <= 1
+  claim if succeeds { save returned _ and result.decided == request.positions.size }
+
+  // Each position gets the decision that was asked for, in the caller's name, and only if it has a
+  // finding that's in the state which they expected.
+  claim before save(_, decisions) {
+    last take_turn(_) returned turn
+      and last ledger.flagged_among(_, request.positions) returned flagged
+      and last latest(_, _, _) returned current
+      and decisions.size == request.positions.size
+      and every at, decision in decisions {
+        decision.position == request.positions[at]
+          and decision.number == turn.number
+          and decision.from_state == request.from
+          and decision.to_state == request.to
+          and decision.reviewer == reviewer.id
+          and decision.note == request.note
+          and flagged.has(decision.position)
+          and is_in(current, decision.position, request.from)
+      }
+  }
+
   turn = take_turn(edit tx)
   flagged = ledger.flagged_among(edit tx, request.positions)
   current = latest(edit tx, request.positions, turn.number)
@@ -104,10 +132,32 @@ type Refusal = no_finding(position: Int) | other_state(position: Int)
 
 // `flagged` has the positions that have findings, and `current` their latest decisions.
 fn refusal(request: Request, flagged: Set<Int>, current: Map<Int, Decision>) -> Refusal? {
+  claim (result is none) == every position in request.positions {
+    flagged.has(position) and is_in(current, position, request.from)
+  }
+
+  claim if result is some(:no_finding(named)) {
+    request.positions.has(named)
+      and not flagged.has(named)
+      and every position in request.positions { flagged.has(position) or named <= position }
+  }
+
+  claim if result is some(:other_state(named)) {
+    request.positions.has(named)
+      and not is_in(current, named, request.from)
+      and every position in request.positions {
+        flagged.has(position) and (is_in(current, position, request.from) or named <= position)
+      }
+  }
+
   missing = request.positions.filter(position => not flagged.has(position))
   if missing.min() is some(position) { return :no_finding(position) }
   moved = request.positions.filter(position => state_after(current.get(position)) != request.from)
   :other_state(try moved.min())
+}
+
+spec fn is_in(current: Map<Int, Decision>, position: Int, state: State) -> Bool {
+  if current.get(position) is some(decision) { decision.to_state == state } else { state == :open }
 }
 
 fn save(edit tx: Tx, decisions: [Decision]) { _ = tx.insert_all(Decision.rows(), decisions) }

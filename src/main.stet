@@ -17,8 +17,9 @@ import ./reports
 
 // The audit's tables are written only a whole batch at a time, by the job that fetched it. All else
 // that's written is a reviewer's decisions.
-claim never uses Db.write except [ledger.examine_batch, decisions.decide]
+claim never uses Db.write except [ledger.examine_batch, decisions.take_turn, decisions.save]
 claim never uses ledger.examine_batch except [polling.Poller.save]
+claim never uses decisions.save except [decisions.decide]
 
 // Every route but the health check needs a token, and only a reviewer's can change anything.
 claim before http.Router.adds(_, route, _) {

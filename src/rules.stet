@@ -253,3 +253,56 @@ pub proof fn no_step_back_goes_unnoticed(log: [Event], high: Size, low: Size) {
     }
   }
 }
+
+// ## What's proved of a backport
+// In each of these, `standing` is the package's versions that stood just before the `new` one.
+
+// This says what the ledger is to look up.
+spec fn Neighbors.are_nearest(self, standing: [Version], new: Version) -> Bool {
+  (if @below is some(below) { standing.has(below) and below.is_before(new) })
+    and (if @above is some(above) { standing.has(above) and new.is_before(above) })
+    and every each in standing {
+      if each.is_before(new) {
+        @below is some(below) and not below.is_before(each)
+      } else {
+        @above is some(above) and not each.is_before(above)
+      }
+    }
+}
+
+spec fn is_in_line(standing: [Version], new: Version, other: Version) -> Bool {
+  other.major() == new.major()
+    and (other.minor() == new.minor()
+      or not any each in standing { each.major() == new.major() and each.minor() == new.minor() })
+}
+
+// It's a backport exactly when its line isn't empty and it's above all of that, and it's a backport
+// of the highest there.
+pub proof fn backport_rule(standing: [Version], new: Version, neighbors: Neighbors) {
+  require neighbors.are_nearest(standing, new)
+  claim (backport_of(new, neighbors) is not none)
+    == ((any each in standing { is_in_line(standing, new, each) }) and every each in standing {
+      if is_in_line(standing, new, each) { each.is_before(new) }
+    })
+
+  claim if backport_of(new, neighbors) is some(named) {
+    standing.has(named) and is_in_line(standing, new, named) and every each in standing {
+      if is_in_line(standing, new, each) { not named.is_before(each) }
+    }
+  }
+
+  neighbors_share_the_most(standing, new, neighbors)
+}
+
+// A step back is never passed off as a backport: nothing higher stands with the same first two
+// numbers, and the version that it's said to follow is a lower one.
+pub proof fn no_step_back_is_a_backport(standing: [Version], new: Version, neighbors: Neighbors) {
+  require neighbors.are_nearest(standing, new)
+  claim if backport_of(new, neighbors) is some(named) {
+    named.is_before(new) and named.major() == new.major() and every each in standing {
+      if each.major() == new.major() and each.minor() == new.minor() { each.is_before(new) }
+    }
+  }
+
+  backport_rule(standing, new, neighbors)
+}

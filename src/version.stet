@@ -87,6 +87,12 @@ pub fn Version.is_before(self, other: Version) -> Bool { @key().less(other.key()
 
 // Returns how many of their first two numbers the versions share, before any that differ.
 pub fn Version.shared_numbers(self, other: Version) -> Int {
+  claim 0 <= result <= 2
+  claim (result >= 1) == (@major() == other.major())
+  claim (result == 2) == (@major() == other.major() and @minor() == other.minor())
+
+  proof digits_sort_by_value(@number(0), other.number(0))
+  proof digits_sort_by_value(@number(1), other.number(1))
   if @number(0) != other.number(0) { 0 } else if @number(1) != other.number(1) { 1 } else { 2 }
 }
 
@@ -148,6 +154,9 @@ spec fn number_at(numbers: [Number], at: Int) -> Int {
   if 0 <= at < numbers.size { value_of_digits(numbers[at], 10) } else { 0 }
 }
 
+pub spec fn Version.major(self) -> Int { number_at(@numbers, 0) }
+pub spec fn Version.minor(self) -> Int { number_at(@numbers, 1) }
+
 spec fn Version.is_read_from(self, text: [u8]) -> Bool {
   (numbers, labels) = (written_numbers(text), written_labels(text))
   @numbers.size <= numbers.size
@@ -202,6 +211,17 @@ pub proof fn more_numbers_come_later(a: Version, b: Version) {
   claim a.is_before(b)
 
   key_holds_number(b, a.numbers.size)
+}
+
+// So the versions that share their first number, or their first two, lie together in the order.
+pub proof fn first_numbers_never_fall(a: Version, b: Version) {
+  require not b.is_before(a)
+  claim a.major() < b.major() or (a.major() == b.major() and a.minor() <= b.minor())
+
+  at = common_size(a.numbers, b.numbers)
+  numbers_are_ordered(b, a, at)
+  digits_sort_by_value(a.number(0), b.number(0))
+  digits_sort_by_value(a.number(1), b.number(1))
 }
 
 // Numbers come before words. Among their own kind, numbers go by value and words by their bytes.

@@ -69,3 +69,29 @@ proof fn highest_is_highest(log: [Event], version: Version) {
     last_entry_decides(log, log[at].version())
   }
 }
+
+proof fn nearer_shares_more(new: Version, near: Version, far: Version) {
+  claim if (near.is_before(new) and not near.is_before(far))
+      or (new.is_before(near) and not far.is_before(near)) {
+    new.shared_numbers(far) <= new.shared_numbers(near)
+  }
+
+  if near.is_before(new) and not near.is_before(far) {
+    version.first_numbers_never_fall(far, near)
+    version.first_numbers_never_fall(near, new)
+  } else if new.is_before(near) and not far.is_before(near) {
+    version.first_numbers_never_fall(new, near)
+    version.first_numbers_never_fall(near, far)
+  }
+}
+
+proof fn neighbors_share_the_most(standing: [Version], new: Version, neighbors: Neighbors) {
+  require neighbors.are_nearest(standing, new)
+  claim every each in standing {
+    nearest = if each.is_before(new) { neighbors.below } else { neighbors.above }
+    nearest is some(near) and new.shared_numbers(each) <= new.shared_numbers(near)
+  } by {
+    nearer_shares_more(new, neighbors.below else new, each)
+    nearer_shares_more(new, neighbors.above else new, each)
+  }
+}
