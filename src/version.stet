@@ -221,7 +221,6 @@ pub proof fn first_numbers_never_fall(a: Version, b: Version) {
   at = common_size(a.numbers, b.numbers)
   numbers_are_ordered(b, a, at)
   digits_sort_by_value(a.number(0), b.number(0))
-  digits_sort_by_value(a.number(1), b.number(1))
 }
 
 // Numbers come before words. Among their own kind, numbers go by value and words by their bytes.
