@@ -1,7 +1,7 @@
 # Notes
 
 ## Open questions
-None.
+- May `REVIEWERS` stay in the process's environment? Its tokens are to be as secret as `AUDITOR_TOKEN`, which the runtime holds as a key and wipes from there. A key can't be split into pairs, so for now it stays, and root or the server's own user can read it. If that won't do, the setting could hold the tokens' hashes instead.
 
 ## Rules that must always hold
 1. Any two versions can be compared, and the order never contradicts itself. Numbers compare as numbers, so 1.10 follows 1.9, and a pre-release comes before its release.
