@@ -1,7 +1,7 @@
 # Notes
 
 ## Open questions
-- May `REVIEWERS` stay in the process's environment? Its tokens are to be as secret as `AUDITOR_TOKEN`, which the runtime holds as a key and wipes from there. A key can't be split into pairs, so for now it stays, and root or the server's own user can read it. If that won't do, the setting could hold the tokens' hashes instead.
+None.
 
 ## Rules that must always hold
 1. Any two versions can be compared, and the order never contradicts itself. Numbers compare as numbers, so 1.10 follows 1.9, and a pre-release comes before its release.
@@ -17,6 +17,8 @@
 11. A filtered sheet has exactly the full sheet's rows that match, in the same order.
 12. No request changes what the audit has established, or what's flagged later.
 13. Each download shows things as they stood at one moment, so it never has half of a request's decisions.
+14. Once a request for a poll has got 202, every entry that was in the log is examined without waiting out `POLL_INTERVAL`, whichever copy answered, and even if that copy then stops.
+15. Asking for a poll changes neither which entries are flagged nor any decision.
 
 ## Other rules
 - A version is one or more dotted numbers, then perhaps a `-pre.release` and a `+build`, in up to 255 bytes. Pre-releases are ordered as in Semantic Versioning. There's no leading `v`.
@@ -42,6 +44,10 @@
 - A try that fails because the cursor can't be read says `stalled` too.
 - After a crash in the middle of a batch, polling resumes within about 20 seconds plus two gaps between requests.
 - A new `POLL_INTERVAL` applies once the poll that's already queued has run.
+- A request for a poll cuts short only `POLL_INTERVAL`. It still gets 202, but the poll waits for the gap between requests (rule 7), for the log's `Retry-After`, and for the wait before a retry.
+- A poll that's been brought forward is due from then, so it can stall 2 minutes later. Asking again never puts a poll off, or hides a stall or an error.
+- A poll that has begun, or is being retried, may have read the log too early for a request. So it's neither stopped nor relied on: if it finds nothing new, one more follows it.
+- The body of a request for a poll is ignored, but one over 1 KiB gets 413.
 - To audit another log, use another database.
 - In `REVIEWERS`, a name ends at the first colon. Neither it nor the token may be empty, have a control character or a `"`, or begin or end with a space. A name has up to 255 bytes, doesn't begin with `{`, and may have several tokens. An empty setting is the same as none.
 - A request to decide is refused for its token first (401, 403), then its body (413, 400), then a position with no finding (404), and last a finding in another state (409).
