@@ -23,7 +23,7 @@ claim never uses decisions.save except [decisions.decide]
 
 // Every route but the health check needs a token, and only a reviewer's can change anything.
 claim before http.Router.adds(_, route, _) {
-  if route.text == "POST /decisions" {
+  if route.text == "POST /decisions" or route.text == "POST /poll" {
     route.entry is :staff
   } else {
     not route.writes and (route.entry is :credential or route.text == "GET /healthz")
@@ -44,6 +44,7 @@ fn add_routes(edit router: http.Router<Text>, poller: Poller) {
   router.ignore_idempotency_keys()  // A repeat of a decision is refused by its `from`.
   reports.add_routes(edit router, poller)
   decisions.add_routes(edit router)
+  polling.add_routes(edit router, poller)
   router.background(() => poller.run())
   router.health("/healthz", () => true)
 }

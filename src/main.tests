@@ -1525,3 +1525,166 @@ test "a lock on the cursor doesn't hold up a decision" {
     })
   })
 }
+
+// ## Asking for a poll
+
+// The service has caught up, and its next poll is an hour away.
+fn with_hourly_polls(settings: [Str] = [], scene: fn()) {
+  Peers.entries = ["pad 1.0.0 A"]
+  with_server([reviewers[..], "POLL_INTERVAL=1h"] + settings, () => {
+    expect becomes_true(5m, () => Peers.asked_at.size == 3)
+    wait(10s)
+    expect next_position() == 1
+    scene()
+  })
+}
+
+fn ask_for_poll(client: TestClient = ann()) {
+  reply = client.post("/poll", "")
+  expect reply.status() == 202 and reply.body == `{"requested":true}`
+}
+
+fn expect_requests_apart(gap: Duration) {
+  for i in 1..Peers.asked_at.size { expect Peers.asked_at[i] - Peers.asked_at[i - 1] >= gap }
+}
+
+test "a reviewer's request has the log read to its end, and leaves the decisions alone" {
+  set_time_limit(120s)
+  with_hourly_polls(() => {
+    Peers.entries.push("pad 1.0.0 B")
+    expect anonymous().post("/poll", "").status() == 401
+    expect holder_of("a guess at ann's token").post("/poll", "").status() == 401
+    expect auditor().post("/poll", "").status() == 403
+    expect ann().get("/poll").status() == 405
+    expect ann().post("/poll", " ".repeat(1025)).status() == 413
+    wait(10s)
+    expect next_position() == 1 and Peers.asked_at.size == 3
+
+    ask_for_poll()
+    expect catches_up(10s)
+    expect cells(downloaded_rows(), [2, 0, 10, 5]) == ["1 changed_digest open 0"]
+
+    wait(10s)
+    expect decide(ann(), [1], "open", "confirmed").status() == 200
+    earlier_poll = polled_at()
+    ask_for_poll()
+    expect becomes_true(10s, () => polled_at() > earlier_poll)
+    expect auditor().get("/status").body
+      == "\{\"next_position\":2,\"polled_at\":\"{polled_at()}\",\"last_error\":null}"
+    expect cells(downloaded_rows(), [2, 10]) == ["1 confirmed"]
+
+    wait(10s)
+    for patch in 0..=1198 { Peers.entries.push("ink 1.0.{patch} C") }
+    Peers.entries.push("ink 1.0.7 D")
+    ask_for_poll()
+    expect catches_up(1m) and next_position() == 1202
+    expect saved_findings() == ["1 changed_digest 0", "1201 changed_digest 9"]
+
+    wait(10s)
+    Peers.entries.push("pad 0.9.0 E")
+    ask_for_poll()
+    kill()
+    start([])
+    expect catches_up(1m) and next_position() == 1203
+    expect saved_findings() == ["1 changed_digest 0", "1201 changed_digest 9", "1202 regression 1"]
+    expect saved_decisions() == ["1 open confirmed ann"] and queued_jobs() == 1
+  })
+}
+
+test "after a poll that was asked for, the next is a whole interval later" {
+  set_time_limit(120s)
+  with_hourly_polls(() => {
+    wait(40m, jumps: 10)
+    ask_for_poll()
+    wait(10s)
+    expect Peers.asked_at.size == 5
+    wait(59m, jumps: 20)
+    expect becomes_true(2m, () => Peers.asked_at.size > 5)
+    expect 1h <= Peers.asked_at[5] - Peers.asked_at[4] <= 1h + 2s
+  })
+}
+
+test "a request's body and idempotency key are ignored" {
+  with_hourly_polls(() => {
+    client = ann().with_header("idempotency-key", "0123456789abcdef")
+    for body in ["\{}", "\{}", "?"] {
+      Peers.entries.push("?")
+      expect client.post("/poll", body).status() == 202 and catches_up(2s)
+      wait(10s)
+    }
+  })
+}
+
+test "a requested poll waits for just what's left of the gap, whatever the database's clock says" {
+  set_time_limit(120s)
+  settings = [reviewers[..], "POLL_INTERVAL=1h", "LOG_REQUESTS_PER_MINUTE=2"]
+  with_clocks_apart(each(-1h, 0s, 1h), settings, () => {
+    asked_after = each(10s, 40s)
+    wait(asked_after)
+    kill()  // The next process doesn't know when this one asked.
+    start([])
+
+    // Asking again and again neither hurries the poll nor puts it off.
+    expect becomes_true(1m, () => {
+      if Peers.asked_at.size == 1 { ask_for_poll() }
+      Peers.asked_at.size > 1
+    })
+
+    expected = max(30s, asked_after)
+    expect expected <= Peers.asked_at[1] - Peers.asked_at[0] <= expected + 2s
+  })
+}
+
+test "a request doesn't cut short the log's Retry-After" {
+  set_time_limit(120s)
+  with_hourly_polls(() => {
+    pause = each(90s, 10m)  // The queue keeps to the first, and the second is a job's own wait.
+    Peers.retry_after = "{pause.seconds()}"
+    Peers.entries.push("pad 1.0.0 B")
+    ask_for_poll()
+    wait(5s)
+    Peers.retry_after = none
+    why = last_error()
+    kill()
+    start([])
+    ask_for_poll()
+    expect why is not none and last_error() == why
+    wait(pause - 10s, jumps: 10)
+    expect catches_up(1m)
+    expect Peers.asked_at[4] - Peers.asked_at[3] >= pause
+  })
+}
+
+test "a job that an older build queued is brought forward, unless it's a pause" {
+  reason: Text = copy each("", "the log asked for a pause of 1h")
+  Peers.entries = honest_log
+  with_server([reviewers, "POLL_INTERVAL=1h"], autostart: false, () => {
+    queue_as_older_build(1h, reason)
+    start([])
+    wait(5s)
+    ask_for_poll()
+    wait(10s)
+    expect next_position() == if reason.is_empty() { 3 } else { 0 }
+    expect (last_error() else "") == reason and queued_jobs() == 1
+  })
+}
+
+test "whatever blocks a poll, a request is answered, and it stalls 2 minutes after the first" {
+  set_time_limit(120s)
+  locks: [Sql; 2] = ["select next_position from log_cursor for update", "lock table log_cursor"]
+  with_hourly_polls(() => {
+    wait(10m, jumps: 10)
+    Peers.entries.push("pad 1.0.0 B")
+    while_locked(locks[each(0..locks.size)], 2m + 10s, () => {
+      began = Clock.monotonic()
+      for waited in [0s, 20s, 1m + 58s, 2m + 2s] {
+        wait(began + waited - Clock.monotonic())
+        ask_for_poll()
+        expect Clock.monotonic() - began < waited + 1s
+        expect if waited < 2m { last_error() is none } else { is_stalled() }
+      }
+    })
+
+    expect catches_up(1m) and saved_findings() == ["1 changed_digest 0"]
+  })
+}

@@ -5,9 +5,11 @@ import json { Json }
 import sql { Row }
 import tasks
 import server/db { Tx }
+import server/http { Accepted, Staff }
 import server/jobs
 import server/jobs_sql
 import server/row
+import server/verbs { Verbs }
 import ./batch { Batch }
 import ./ledger { Cursor }
 import ./log_server { LogServer }
@@ -68,13 +70,23 @@ pub fn Poller.run(self) {
 }
 
 // `due_at` is none once the job has started.
-data QueuedJob is Row { value: Text?, last_error: Text?, added_at: Moment?, due_at: Moment? }
+data QueuedJob is Row {
+  id: Text?,
+  value: Text?,
+  tries: Int?,
+  last_error: Text?,
+  added_at: Moment?,
+  due_at: Moment?,
+}
+
+// There's only none until the first copy has started polling.
+fn queued_job(edit tx: Tx) -> QueuedJob? {
+  tx.one<QueuedJob>("select * from st_jobs where queue = 'batches' limit 1")
+}
 
 // Returns how far the audit has got, and why polling is held up if it is.
 pub fn Poller.progress(self, edit tx: Tx) -> (Cursor, Text?) {
-  job = tx.one<QueuedJob>("select * from st_jobs where queue = 'batches' limit 1")
-    else return (ledger.cursor(edit tx), none)
-
+  job = queued_job(edit tx) else return (ledger.cursor(edit tx), none)
   poll = read_poll(row.required(job.value))
   cursor = poll.cursor else ledger.cursor(edit tx)
   if job.last_error is some(failure) { return (cursor, failure) }
@@ -98,12 +110,11 @@ fn database_time(edit tx: Tx) -> Moment { row.required(tx.one<Moment>("select cl
 
 fn queue_next(edit tx: Tx, wait: Duration, reason: Str = "") {
   due_at = database_time(edit tx) + wait
-  Batches {}.add(
-    edit tx,
-    owner,
-    Poll { due_at, cursor: ledger.cursor(edit tx), reason },
-    at: due_at,
-  )
+  queue(edit tx, due_at, ledger.cursor(edit tx), reason)
+}
+
+fn queue(edit tx: Tx, due_at: Moment, cursor: Cursor, reason: Str = "") {
+  Batches {}.add(edit tx, owner, Poll { due_at, cursor, reason }, at: due_at)
 }
 
 fn Poller.fetch(self, earlier_tries: Int) -> Answer {
@@ -181,5 +192,34 @@ fn Poller.save(self, edit tx: Tx, answer: Answer) {
       is_caught_up = ledger.examine_batch(edit tx, batch) and batch.entries.is_empty()
       queue_next(edit tx, max(@log.request_gap, if is_caught_up { @interval } else { 0s }))
     }
+  }
+}
+
+// ## A reviewer's request for a poll
+
+pub fn add_routes(edit router: http.Router<Text>, poller: Poller) {
+  router.change("POST /poll", (_: Staff<Text>, edit tx: Tx) => {
+    poller.request_poll(edit tx)
+    Accepted(Requested { requested: true })
+  })
+}
+
+data Requested is Json { requested: Bool }
+
+// Only the first of several requests has anything to write, so they don't keep conflicting.
+fn Poller.request_poll(self, edit tx: Tx) {
+  job = queued_job(edit tx) else return
+  if row.required(job.tries) == 0 { @bring_forward(edit tx, job) }
+}
+
+// Replaces a job that's waiting out the interval with one that's due as soon as the log's limit
+// allows. The log was last asked before the job was added.
+fn Poller.bring_forward(self, edit tx: Tx, job: QueuedJob) {
+  poll = read_poll(row.required(job.value))
+  is_paused = not poll.reason.is_empty()
+  soonest = max(database_time(edit tx), row.required(job.added_at) + @log.request_gap)
+  if not is_paused and job.due_at is some(due_at) and soonest < due_at {
+    Batches {}.cancel(edit tx, owner, row.required(job.id))
+    queue(edit tx, soonest, poll.cursor else ledger.cursor(edit tx))
   }
 }
