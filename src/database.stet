@@ -123,5 +123,17 @@ pub Migrations is db.Schema {
     ),
     db_rules.on_update("decision_is_never_changed", "decision", "false"),
     db_rules.on_delete("decision_is_never_removed", "decision", "false"),
+
+    // This has one row, with the latest job that had already begun when a reviewer asked for a
+    // poll.
+    db.step(
+      "create_poll_request",
+      """
+        create table poll_request (
+          is_only_row boolean primary key default true check (is_only_row),
+          job_id text);
+        insert into poll_request (job_id) values (null)
+        """,
+    ),
   ]
 }

@@ -16,8 +16,14 @@ import ./polling { Poller }
 import ./reports
 
 // The audit's tables are written only a whole batch at a time, by the job that fetched it. All else
-// that's written is a reviewer's decisions.
-claim never uses Db.write except [ledger.examine_batch, decisions.take_turn, decisions.save]
+// that's written is a reviewer's decisions, and their requests for a poll.
+claim never uses Db.write except [
+  ledger.examine_batch,
+  decisions.take_turn,
+  decisions.save,
+  polling.note_request_during,
+]
+
 claim never uses ledger.examine_batch except [polling.Poller.save]
 claim never uses decisions.save except [decisions.decide]
 

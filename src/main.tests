@@ -1688,3 +1688,89 @@ test "whatever blocks a poll, a request is answered, and it stalls 2 minutes aft
     expect catches_up(1m) and saved_findings() == ["1 changed_digest 0"]
   })
 }
+
+test "a request is served wherever it falls in a poll that's under way" {
+  set_time_limit(120s)
+  with_hourly_polls(() => {
+    Peers.delay_ms = 3000  // The log has made up its reply before this wait.
+    ask_for_poll()
+    wait(500ms + 1s * each(0..10))
+    Peers.entries.push("pad 1.0.0 B")
+    asked = Clock.monotonic()
+    ask_for_poll(bob())
+    expect Clock.monotonic() - asked < 1s
+    if each(true, false) {
+      scenarios.send_sigterm()
+      start([])
+    }
+
+    expect catches_up(20s) and saved_findings() == ["1 changed_digest 0"]
+    expect_requests_apart(1s)
+  })
+}
+
+test "requests during a poll are served by one more, unless the log is being read on anyway" {
+  set_time_limit(120s)
+  has_news = each(true, false)
+  with_hourly_polls(() => {
+    Peers.delay_ms = 3000
+    for _ in 0..2 {
+      earlier = Peers.asked_at.size
+      if has_news { Peers.entries.push("?") }
+      ask_for_poll()
+      wait(1s)
+      for client in [ann(), bob(), ann()] { ask_for_poll(client) }
+      wait(1m)
+
+      // A poll that finds nothing new makes two requests.
+      expect Peers.asked_at.size - earlier == if has_news { 1 + 2 } else { 2 + 2 }
+    }
+  })
+}
+
+test "a request doesn't cut short the wait before a retry, which then serves it" {
+  set_time_limit(120s)
+  with_hourly_polls(() => {
+    Peers.breaks_after = 0
+    ask_for_poll()
+    expect becomes_true(1m, () => Peers.asked_at.size == 3 + 6)
+    Peers.breaks_after = 1000
+    Peers.entries.push("pad 1.0.0 B")
+    wait(2s)
+    ask_for_poll()
+    expect last_error() is some(text) and text.contains("malformed")
+    expect catches_up(1m) and Peers.asked_at[9] - Peers.asked_at[8] >= 32s
+  })
+}
+
+test "a request is served if a poll's old answer is saved after the database comes back" {
+  set_time_limit(120s)
+  with_hourly_polls(() => {
+    Peers.delay_ms = 3000
+    ask_for_poll()
+    expect becomes_true(10s, () => Peers.asked_at.size == 5)
+    set_peer("sql", :down)
+    Peers.entries.push("pad 1.0.0 B")
+    wait(each(5s, 1m))  // The second outlasts the lease.
+    set_peer("sql", :ok)
+    expect becomes_true(10s, () => ann().post("/poll", "").status() == 202)
+    expect catches_up(1m)
+  })
+}
+
+test "a request is served if it comes while an empty batch is being saved" {
+  with_hourly_polls(() => {
+    while_locked("select next_position from log_cursor for update", 10s, () => {
+      ask_for_poll()
+      wait(5s)
+      expect Peers.asked_at.size == 5
+      Peers.entries.push("pad 1.0.0 B")
+      asked = Clock.monotonic()
+      ask_for_poll()
+      expect Clock.monotonic() - asked < 1s
+    })
+
+    expect catches_up(10s) and last_error() is none
+    expect_requests_apart(1s)
+  })
+}

@@ -1,5 +1,5 @@
 // Polls the log. There's always one job in the queue: it fetches the batch at the cursor, and the
-// transaction that saves that batch also queues the next job.
+// transaction that saves that batch also queues the next job. A reviewer can cut its wait short.
 import error
 import json { Json }
 import sql { Row }
@@ -45,6 +45,7 @@ const longest_pause = 24h
 const small_batch = 20
 
 type Answer = batch(Batch) | pause(Duration)
+data Fetched { job_id: Text, answer: Answer }
 
 // Runs until the server stops.
 pub fn Poller.run(self) {
@@ -63,8 +64,15 @@ pub fn Poller.run(self) {
 
   Batches {}.run(
     :one_peer,
-    (_: Text, job: jobs.Job<Poll>) => @fetch(job.earlier_tries),
-    (_: Text, edit tx: Tx, _: Poll, answer: Answer) => @save(edit tx, answer),
+    (_: Text, job: jobs.Job<Poll>) => Fetched {
+      job_id: job.idempotency_key,
+      answer: @fetch(job.earlier_tries),
+    },
+    (_: Text, edit tx: Tx, _: Poll, fetched: Fetched) => @save(
+      edit tx,
+      fetched.job_id,
+      fetched.answer,
+    ),
     options,
   )
 }
@@ -173,7 +181,7 @@ fn limit_after(earlier_tries: Int, batch_size: BatchSize) -> Int {
 expect [0, 1, 2, 9, 10, 1_000_000].map(tries => limit_after(tries, 1000))
   == [1000, 500, 250, 2, 1, 1]
 
-fn Poller.save(self, edit tx: Tx, answer: Answer) {
+fn Poller.save(self, edit tx: Tx, job_id: Str, answer: Answer) {
   // A batch that fails part way fails the job, so that nothing of it is committed.
   claim if succeeds { ledger.examine_batch never failed }
   claim if succeeds and answer is :batch(fetched) {
@@ -190,7 +198,8 @@ fn Poller.save(self, edit tx: Tx, answer: Answer) {
     :batch(batch) => {
       // Only an empty page shows that the log has ended, since it may limit a page's size itself.
       is_caught_up = ledger.examine_batch(edit tx, batch) and batch.entries.is_empty()
-      queue_next(edit tx, max(@log.request_gap, if is_caught_up { @interval } else { 0s }))
+      may_rest = is_caught_up and not was_requested_during(edit tx, job_id)
+      queue_next(edit tx, max(@log.request_gap, if may_rest { @interval } else { 0s }))
     }
   }
 }
@@ -209,7 +218,11 @@ data Requested is Json { requested: Bool }
 // Only the first of several requests has anything to write, so they don't keep conflicting.
 fn Poller.request_poll(self, edit tx: Tx) {
   job = queued_job(edit tx) else return
-  if row.required(job.tries) == 0 { @bring_forward(edit tx, job) }
+  if row.required(job.tries) == 0 {
+    @bring_forward(edit tx, job)
+  } else {
+    note_request_during(edit tx, row.required(job.id))
+  }
 }
 
 // Replaces a job that's waiting out the interval with one that's due as soon as the log's limit
@@ -222,4 +235,16 @@ fn Poller.bring_forward(self, edit tx: Tx, job: QueuedJob) {
     Batches {}.cancel(edit tx, owner, row.required(job.id))
     queue(edit tx, soonest, poll.cursor else ledger.cursor(edit tx))
   }
+}
+
+// A job that has begun may already have its answer, from before the request. Canceling it could
+// break the log's limit, and many requests could keep every poll from ending. So it's left to run,
+// and its save finds this. If the two transactions overlap, each writes what the other has read, so
+// one of them is run again.
+fn note_request_during(edit tx: Tx, job_id: Str) {
+  tx.execute("update poll_request set job_id = {job_id} where job_id is distinct from {job_id}")
+}
+
+fn was_requested_during(edit tx: Tx, job_id: Str) -> Bool {
+  row.required(tx.one<Bool>("select exists (select 1 from poll_request where job_id = {job_id})"))
 }
