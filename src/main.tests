@@ -1774,3 +1774,61 @@ test "a request is served if it comes while an empty batch is being saved" {
     expect_requests_apart(1s)
   })
 }
+
+// ## Requests for a poll that race or fail
+
+// Returns how long the log was at the latest request that got 202, or else `promised`.
+fn grow_and_ask(size: Int, promised: Int) -> Int {
+  Peers.entries = copy story[..size]
+  if ann().post("/poll", "").end is :status(202) { size } else { promised }
+}
+
+test "whatever fails, a request that got 202 is served, and the same entries are flagged" {
+  set_time_limit(5m)
+  Peers.entries = copy story[..2]
+  with_server([reviewers, "POLL_INTERVAL=1h", "LOG_REQUESTS_PER_MINUTE=600"], () => {
+    wait(3s)
+    expect decide(ann(), [1], "open", "confirmed").status() == 200
+    Peers.delay_ms = 1000
+
+    // The first request brings the poll forward, and the second comes during its last reply.
+    promised = simulate(() => {
+      first = grow_and_ask(2, 2)
+      wait(1800ms)
+      second = grow_and_ask(story.size, first)
+      wait(1s)
+      second
+    })
+
+    Peers.delay_ms = 0
+    expect becomes_true(10m, () => next_position() >= promised)
+
+    // A reviewer who had no answer can safely ask again.
+    ask_for_poll()
+    expect catches_up(10m)
+    expect saved_findings() == story_findings and queued_jobs() == 1
+    expect saved_decisions() == ["1 open confirmed ann"]
+    expect_requests_apart(100ms)
+  })
+}
+
+test "reviewers who ask at the same time all get 202, and leave one job" {
+  set_time_limit(120s)
+  is_under_way = each(true, false)
+  with_hourly_polls(() => {
+    Peers.delay_ms = 1000
+    if is_under_way {
+      ask_for_poll()
+      expect becomes_true(5s, () => Peers.asked_at.size == 5)
+    }
+
+    Peers.entries.push("pad 1.0.0 B")
+    replies = simulate(only: [], () => {
+      tasks.map_index(4, at => (if at % 2 == 0 { ann() } else { bob() }).post("/poll", ""))
+    })
+
+    expect replies.all(reply => reply.status() == 202) and queued_jobs() == 1
+    expect catches_up(10s) and saved_findings() == ["1 changed_digest 0"]
+    expect_requests_apart(1s)
+  })
+}
