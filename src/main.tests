@@ -1635,6 +1635,20 @@ test "a requested poll waits for just what's left of the gap, whatever the datab
   })
 }
 
+test "the gap counts from the last poll, even if the job's transaction began before that" {
+  with_hourly_polls(["LOG_REQUESTS_PER_MINUTE=2"], () => {
+    with db.Pool = db.new_pool(), db.Db = test_db.of_scene() {
+      _ = db.execute(db.unchecked("update st_call set added = added - 60000"))
+    }
+
+    kill()
+    start([])
+    ask_for_poll()
+    expect becomes_true(30s, () => Peers.asked_at.size == 4)
+    expect_requests_apart(30s)
+  })
+}
+
 test "a request doesn't cut short the log's Retry-After" {
   set_time_limit(120s)
   with_hourly_polls(() => {

@@ -226,14 +226,20 @@ fn Poller.request_poll(self, edit tx: Tx) {
 }
 
 // Replaces a job that's waiting out the interval with one that's due as soon as the log's limit
-// allows. The log was last asked before the job was added.
+// allows.
 fn Poller.bring_forward(self, edit tx: Tx, job: QueuedJob) {
   poll = read_poll(row.required(job.value))
   is_paused = not poll.reason.is_empty()
-  soonest = max(database_time(edit tx), row.required(job.added_at) + @log.request_gap)
+  cursor = poll.cursor else ledger.cursor(edit tx)
+
+  // `added_at` is when the job's transaction began. If that was an earlier request's, the last poll
+  // may have ended after it.
+  added_at = row.required(job.added_at)
+  idle_since = max(added_at, cursor.polled_at else added_at)
+  soonest = max(database_time(edit tx), idle_since + @log.request_gap)
   if not is_paused and job.due_at is some(due_at) and soonest < due_at {
     Batches {}.cancel(edit tx, owner, row.required(job.id))
-    queue(edit tx, soonest, poll.cursor else ledger.cursor(edit tx))
+    queue(edit tx, soonest, cursor)
   }
 }
 
