@@ -6,6 +6,7 @@ import ./batch { BadPage, Batch, Entry }
 
 // `request_gap` is the least time between two requests.
 pub type LogServer { api: web.Client, pub readonly request_gap: Duration }
+  claim @request_gap > 0s
 
 pub type RequestsPerMinute = Int where 1 <= it <= 60_000
 

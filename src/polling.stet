@@ -192,6 +192,19 @@ fn Poller.save(self, edit tx: Tx, job_id: Str, answer: Answer) {
   claim if succeeds { queue_next.calls.size == 1 }
   claim before queue_next(_, wait, _) { wait >= @log.request_gap }
 
+  // Unless the log asked for a pause, the next job only waits longer than that after an empty page
+  // that no request came during. Then it waits the whole interval.
+  claim before queue_next(_, wait, reason) {
+    if answer is :batch(fetched) {
+      reason.is_empty()
+        and if was_requested_during(_, job_id) returned false {
+          fetched.entries.is_empty() and wait == max(@log.request_gap, @interval)
+        } else {
+          wait == @log.request_gap
+        }
+    }
+  }
+
   match answer {
     :pause(wait) =>
       queue_next(edit tx, max(@log.request_gap, wait), "the log asked for a pause of {wait}")
@@ -217,6 +230,20 @@ data Requested is Json { requested: Bool }
 
 // Only the first of several requests has anything to write, so they don't keep conflicting.
 fn Poller.request_poll(self, edit tx: Tx) {
+  // A job that has begun is left to run, and told of the request.
+  claim if succeeds {
+    last queued_job(_) returned found
+      and if found is some(job) {
+        if job.tries == some(0) {
+          any Poller.bring_forward(_, _, waiting) returned _ { waiting == job }
+        } else {
+          Poller.bring_forward never called and any note_request_during(_, id) returned _ {
+            job.id is some(its_id) and id == its_id
+          }
+        }
+      }
+  }
+
   job = queued_job(edit tx) else return
   if row.required(job.tries) == 0 {
     @bring_forward(edit tx, job)
@@ -228,6 +255,19 @@ fn Poller.request_poll(self, edit tx: Tx) {
 // Replaces a job that's waiting out the interval with one that's due as soon as the log's limit
 // allows.
 fn Poller.bring_forward(self, edit tx: Tx, job: QueuedJob) {
+  // The chain of jobs neither ends nor forks.
+  claim if succeeds {
+    queue.calls.size == jobs_sql.Queue.cancel.calls.size and queue.calls.size <= 1
+  }
+
+  // A poll is never put off, a pause is never cut short, and the gap between requests is kept.
+  claim before queue(_, due_at, _, _) {
+    (job.due_at is some(was_due_at) and due_at < was_due_at)
+      and (job.added_at is some(added_at) and due_at >= added_at + @log.request_gap)
+      and last read_poll(_) returned poll
+      and poll.reason.is_empty()
+  }
+
   poll = read_poll(row.required(job.value))
   is_paused = not poll.reason.is_empty()
   cursor = poll.cursor else ledger.cursor(edit tx)
