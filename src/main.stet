@@ -7,6 +7,7 @@ import web
 import server/config
 import server/db { Db }
 import server/http
+import server/jobs_sql
 import ./access
 import ./database
 import ./decisions
@@ -26,6 +27,9 @@ claim never uses Db.write except [
 
 claim never uses ledger.examine_batch except [polling.Poller.save]
 claim never uses decisions.save except [decisions.decide]
+
+// A job is only taken out of the queue to be brought forward.
+claim never uses jobs_sql.Queue.cancel except [polling.Poller.bring_forward]
 
 // Every route but the health check needs a token, and only a reviewer's can change anything.
 claim before http.Router.adds(_, route, _) {
