@@ -22,3 +22,39 @@ None of these breaks a rule as it's written, and README.md or NOTES.md gives or 
 7. **Upgrades.** With an old copy still running, a request got 202 and the old copy's poll overlooked it, with no error. A database from before the last entry was saved accepted a log whose digests had all been replaced. Its old backports are listed by `backport=no`.
 8. **Honest releases can be flagged.** `1.0+linux` and `1.0+mac` with different digests give a `changed_digest`. A, B, A gives two, though SPEC.md says that republishing the same digest is never flagged.
 9. **Reviewers' tokens can be read from the process's environment** by its own user. The owner has already accepted this.
+
+## 2027-01-07, a second review, of 7df5de2
+**One bug found, and it's a small one.** It loses no finding. I ran the built program on a real Postgres, and looked where the first review didn't.
+
+### The bug
+**The log's `Retry-After` is dropped if its error reply is cut off.**
+- **Input:** a new database, `POLL_INTERVAL=1h`, and a log with one entry. The log answers the first two requests as usual. It answers the third (`/entries?start=1&limit=500`) with 429, `Retry-After: 3600` and `Content-Length: 100`, sends 4 bytes of the body, and closes the connection.
+- **The right answer:** no copy asks the log again for an hour. NOTES.md says that a reply which is an error or is cut off is retried after "as long as `Retry-After` asks, up to a day". That's what happens if the body is whole, or if the same cut-off reply answers the second request.
+- **What it did:**
+
+| With | The log was asked again after |
+|-|-|
+| A restart | 3 seconds, and the same with 503 |
+| A second copy running | 63 to 128 seconds, in three runs of four that were each watched for 140 seconds |
+| One copy, no restart, and 500 in place of 429 | 1 second |
+| One copy, no restart, and a cut-off 403 to every request from the first on | 1, 2, 4, 8 and 16 seconds |
+
+After the 429, a lone copy that kept running did hold off. But `last_error` said "it couldn't get a turn under max_rate in time: no_turn", and not that the log had asked for a pause.
+
+### What else I tried
+- **The log's replies:** HTTPS, an untrusted certificate, one-byte chunks, a 103, a redirect, a 204, gzip, a byte-order mark, `"entries": null`, positions such as 7.0, and a `LOG_URL` with a path or a key in its query. Whole replies with `Retry-After` were obeyed with six different statuses, and three copies kept to the limit of a log that only said 429 or 503.
+- **Entries:** 20,000 random ones, with members that were missing, repeated, escaped or of the wrong type. Just those that my own model calls unreadable were reported so. Each of 36 odd names was confirmed as the last entry, and found by the `package` filter.
+- **The database:** 10 ms of delay on each message while reviewers asked, decided and downloaded, a connection that went silent in a save or a decision, an outage as the server started, a read-only spell, and another time zone, date style and client encoding. I had no database that isn't UTF-8 to try.
+- **Crashes:** seven in a row in one poll, and one after two minutes of retries. Polling resumed in about 22 seconds each time.
+- **Size:** 60,000 digests for one version, 30,000 versions that were each yanked, a burst of 60,000 entries into a tiny database, and 177,000 decisions, whose 277 MB sheet took 9 seconds. A download that was cut short by the database or a stop never looked whole, even over HTTP/1.0.
+- **Requests:** the ticket's seven cases (the last with a minute for its hour), odd headers and bodies for `POST /poll`, and tokens with spaces, colons and accents.
+
+### More gaps for the owner to decide
+I saw each of these, and none breaks a rule as it's written. The worst come first.
+
+1. **The log can pause its own audit for a day, and so hide that it changed.** `/status` said "the log has changed at position 0". The log then answered one retry with 503 and `Retry-After: 86400`, and `/status` said only that it had asked for a pause. Neither a restart nor a reviewer's request ended that.
+2. **Some working logs can't be audited at all,** and README.md's account of the log's API doesn't say so. One took 32 seconds over every reply. Another was on HTTPS, and ended a whole page by closing the connection, with no length or TLS close_notify, as Python's `http.server` does. The same replies over plain HTTP were accepted. In both cases `last_error` said why.
+3. **An `AUDITOR_TOKEN` that ends in a newline is accepted at startup,** and the auditors' token then gets 401. Such a token can easily come from a file. With a newline or a space after it, a reviewer's token also passes the check that the two differ, so whoever is given it as the auditors' token is that reviewer.
+4. **The morning's routine hides a failed download.** Its `curl -o today.csv` has no `--fail`. With a wrong token it exited with 0, and `today.csv` had a line of JSON and no rows.
+5. **A stop can delay polling for longer than a crash does.** The log had failed for two minutes, and the server got SIGTERM during the next request, which was slow. Polling resumed 133 seconds later, against 22 after SIGKILL.
+6. **A reviewer's name can't have a `}`,** though NOTES.md doesn't rule that out. The server won't start, and its error suggests a JSON form of `REVIEWERS` that this program refuses.
