@@ -1,7 +1,6 @@
 // These tests run the real server beside an empty database, on a simulated network and clock.
 import csv
 import json
-import keys { FakeKeys }
 import sql
 import tasks
 import server/db { Schema }
@@ -17,10 +16,6 @@ import ./sample_log
 with scenarios
 
 const auditor_token: Str = "the auditors' token for tests"
-
-// The test database accepts any client, so its password is empty.
-with Keys, KeyChecks =
-  FakeKeys.with_keys([("DATABASE_URL", "".bytes), ("AUDITOR_TOKEN", auditor_token.bytes)])
 
 // Where an entry has this, the log sends the bytes FF FE.
 const not_text: Str = "<FF-FE>"
@@ -57,7 +52,14 @@ FakeLog is Peers {
 
 with Peers = FakeLog {}
 
+const token_setting: Text = "AUDITOR_TOKEN={auditor_token}"
+
 fn with_server(settings: [Str] = [], autostart: Bool = true, scene: fn()) {
+  with_only([token_setting[..]] + settings, autostart, scene)
+}
+
+// This sets no token, unless `settings` has one.
+fn with_only(settings: [Str], autostart: Bool = true, scene: fn()) {
   log_url = "LOG_URL={peer_address("log")}"
   test_db.run(main, database.Migrations.steps, autostart, settings: [log_url[..]] + settings, scene)
 }
@@ -99,9 +101,8 @@ test "a token that's nearly right is refused" {
 
 test "the server won't start without a token of 16 bytes" {
   token: Text? = each(none, "", "a".repeat(15))
-  _ = Keys.known.swap_remove("AUDITOR_TOKEN")
-  if token is some(short) { Keys.put("AUDITOR_TOKEN", short) }
-  with_server(autostart: false, () => {
+  setting = token.map(short => "AUDITOR_TOKEN={short}") else "PLAIN=1"
+  with_only([setting], autostart: false, () => {
     run = scenarios.run_command("")
     expect run.exit_code == 2 and run.stderr.contains("AUDITOR_TOKEN")
     expect run.stderr.contains(
@@ -113,8 +114,7 @@ test "the server won't start without a token of 16 bytes" {
 
 test "a token of just 16 bytes will do" {
   token = "a".repeat(16)
-  Keys.put("AUDITOR_TOKEN", token)
-  with_server(() => {
+  with_only(["AUDITOR_TOKEN={token}"], () => {
     holder = as_user("auditor").with_header("authorization", "Bearer {token}")
     expect holder.get("/status").status() == 200
   })
@@ -364,7 +364,7 @@ fn with_clocks_apart(ahead: Duration, settings: [Str], scene: fn()) {
   options = "-c search_path=public,pg_catalog -c test.ahead={ahead.seconds()}s".percent_encode()
   database_url = "DATABASE_URL={test_db.url}&options={options}"
   log_url = "LOG_URL={peer_address("log")}"
-  all_settings = [database_url[..], log_url[..]] + settings
+  all_settings = [database_url[..], log_url[..], token_setting[..]] + settings
   test_db.run(main, database.Migrations.steps, settings: all_settings, inserts: [clock], scene)
 }
 
@@ -610,7 +610,7 @@ test "the request limit holds if a poll goes on without the database, and is the
 // The database is as an older build left it, before there was a table for the last entry.
 fn with_old_database(settings: [Str], inserts: [Sql], scene: fn()) {
   log_url = "LOG_URL={peer_address("log")}"
-  all_settings = [log_url[..]] + settings
+  all_settings = [log_url[..], token_setting[..]] + settings
   test_db.run(main, database.Migrations.steps[..9], settings: all_settings, inserts: inserts, scene)
 }
 
@@ -934,6 +934,24 @@ test "the server won't start with bad reviewers, and doesn't print their tokens"
     }
 
     expect Peers.asked_at.is_empty()
+  })
+}
+
+const hex_token: Str = "0123456789abcdef0123456789abcdef"
+
+fn expect_token_is_refused() {
+  run = scenarios.start_command("")
+  expect run.wait_for_exit(5s) == some(2) and run.stderr().contains("AUDITOR_TOKEN")
+  expect not "{run.stdout()}{run.stderr()}".contains(hex_token.first_bytes(16))
+}
+
+test "the server won't start if the auditors' token has a stray newline or space" {
+  (token, pairs) =
+    each(("{hex_token}\n", ""), (" {hex_token}", ""), ("{hex_token} ", "ann:{hex_token}"))
+  with_only(["AUDITOR_TOKEN={token}", "REVIEWERS={pairs}"], autostart: false, () => {
+    expect_token_is_refused()
+    start(["AUDITOR_TOKEN={hex_token}", "REVIEWERS="])
+    expect holder_of(hex_token).get("/status").status() == 200
   })
 }
 
@@ -1444,7 +1462,7 @@ test "a finding from before there were decisions is open, and isn't a backport" 
   test_db.run(
     main,
     database.Migrations.steps[..10],
-    settings: [log_url],
+    settings: [log_url, token_setting],
     inserts: [examined],
     () => {
       expect catches_up(10s)
