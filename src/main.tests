@@ -955,6 +955,36 @@ test "the server won't start if the auditors' token has a stray newline or space
   })
 }
 
+// Each token is ann's with one more character, so one that's dropped on the way would make it hers.
+test "whatever the auditors' token is, it only reads, or else the server won't start" {
+  set_time_limit(120s)
+  controls: List<Text> = [
+    "\t",
+    "\n",
+    "\r",
+    "\u{1}",
+    "\u{b}",
+    "\u{1f}",
+    "\u{7f}",
+    "\u{85}",
+    "\u{9f}",
+  ]
+  others: List<Text> = [" ", "\"", ",", ":", "=", "\{", "}", "%20", "é", "\u{a0}", "\u{3000}"]
+  all = controls + others
+  extra = all[each(0..all.size)]
+  at = each(0, 16, 32)
+  token = "{hex_token[..at]}{extra}{hex_token[at..]}"
+  with_only(["AUDITOR_TOKEN={token}", "REVIEWERS=ann:{hex_token}"], autostart: false, () => {
+    if controls.has(extra) or (extra == " " and at != 16) { return expect_token_is_refused() }
+    start([])
+    holder = holder_of(token)
+    expect holder.get("/status").status() == 200
+    expect decide(holder, [0], "open", "benign").status() == 403
+    expect holder.post("/poll", "").status() == 403
+    expect holder_of(hex_token).post("/poll", "").status() == 202
+  })
+}
+
 // ## Decisions
 
 fn move(positions: [Int], from: Str, to: Str, note: Str = "seen") -> Text {
