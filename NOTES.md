@@ -1,7 +1,7 @@
 # Notes
 
 ## Open questions
-None.
+- May `AUDITOR_TOKEN` stay in the process's environment, as `REVIEWERS` does? To refuse a stray space, the server has to read the token. The runtime only wipes a setting from there, or takes it from a file in `STET_KEYS`, if the program can't read it. So for now it stays, and root or the server's own user can read it.
 
 ## Rules that must always hold
 1. Any two versions can be compared, and the order never contradicts itself. Numbers compare as numbers, so 1.10 follows 1.9, and a pre-release comes before its release.
@@ -19,6 +19,7 @@ None.
 13. Each download shows things as they stood at one moment, so it never has half of a request's decisions.
 14. Once a request for a poll has got 202, every entry that was in the log is examined without waiting out `POLL_INTERVAL`, whichever copy answered, and even if that copy then stops.
 15. Asking for a poll changes neither which entries are flagged nor any decision.
+16. The auditors' token can never decide a finding or ask for a poll.
 
 ## Other rules
 - A version is one or more dotted numbers, then perhaps a `-pre.release` and a `+build`, in up to 255 bytes. Pre-releases are ordered as in Semantic Versioning. There's no leading `v`.
@@ -49,6 +50,7 @@ None.
 - A poll that has begun, or is being retried, may have read the log too early for a request. So it's neither stopped nor relied on: if it finds nothing new, one more follows it.
 - The body of a request for a poll is ignored, but one over 1 KiB gets 413.
 - To audit another log, use another database.
+- The server won't start if `AUDITOR_TOKEN` is under 16 bytes, begins or ends with a space, has a control character or isn't valid text. The error names the setting, and doesn't show the token.
 - In `REVIEWERS`, a name ends at the first colon. Neither it nor the token may be empty, have a control character or a `"`, or begin or end with a space. A name has up to 255 bytes, doesn't begin with `{`, and may have several tokens. An empty setting is the same as none.
 - A request to decide is refused for its token first (401, 403), then its body (413, 400), then a position with no finding (404), and last a finding in another state (409).
 - A negative position or an unknown member makes a bad body. A note may have U+FFFD, unlike a package's name.

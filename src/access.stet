@@ -1,6 +1,5 @@
 // Who is calling. Auditors share one token, and all that it allows is reading. Each reviewer has a
 // token of their own, and may decide too.
-import keys
 import settings
 import server/auth
 import server/config
@@ -9,23 +8,33 @@ import server/http
 const min_token_bytes = 16
 pub const reviewer_role = 1
 
-pub type Tokens { auditor: keys.Key, reviewers: config.Tokens }
+pub type Tokens { auditor: config.Tokens, reviewers: config.Tokens }
 
 pub fn tokens_from_settings() -> Tokens {
-  auditor = Keys.get("AUDITOR_TOKEN") else fail config.invalid("AUDITOR_TOKEN", "it isn't set")
-  if not keys.has_min_size(auditor, min_token_bytes) {
-    fail config.invalid("AUDITOR_TOKEN", "it's under 16 bytes, so it could be guessed")
-  }
+  token = settings.secret("AUDITOR_TOKEN") else fail config.invalid("AUDITOR_TOKEN", "it isn't set")
+  check_auditor(token.expose())
+  auditor = config.token_from_env("AUDITOR_TOKEN", owner: "AUDITOR_TOKEN")
 
   pairs = settings.secret("REVIEWERS")
     else return Tokens { auditor, reviewers: config.empty_tokens() }
-  check_reviewers(pairs.expose(), auditor)
+  check_reviewers(pairs.expose(), token.expose())
   Tokens { auditor, reviewers: config.tokens_from_env("REVIEWERS") }
+}
+
+fn check_auditor(token: Str) {
+  // A request's token is trimmed, so such a one would never match, and could pass for a reviewer's.
+  if token != token.trim() or token.has_controls() {
+    fail config.invalid("AUDITOR_TOKEN", "it has a space at one end, or a control character")
+  }
+
+  if token.size < min_token_bytes {
+    fail config.invalid("AUDITOR_TOKEN", "it's under 16 bytes, so it could be guessed")
+  }
 }
 
 // The library would take a short token, the auditors' own, or a JSON object in place of the pairs.
 // An error names a pair only by its number, since any part of a bad one may be a token.
-fn check_reviewers(pairs: Str, auditor: keys.Key) {
+fn check_reviewers(pairs: Str, auditor: Str) {
   var seen = Set<Text>()
   for at, pair in pairs.split(',').list() {
     number = at + 1
@@ -43,7 +52,7 @@ fn check_reviewers(pairs: Str, auditor: keys.Key) {
       fail config.invalid("REVIEWERS", "token {number} is repeated")
     }
 
-    if keys.equal(auditor, token) is not none {
+    if token == auditor {
       fail config.invalid("REVIEWERS", "token {number} is the same as AUDITOR_TOKEN")
     }
 
@@ -62,9 +71,5 @@ pub fn sign_in(request: http.SignInRequest, tokens: Tokens) -> auth.SignIn<Text>
     return auth.by_proof(reviewer, reviewer_role)
   }
 
-  proof = auth.verify_key("AUDITOR_TOKEN", request.bearer(), tokens.auditor) catch e {
-    return auth.key_unavailable(e)
-  }
-
-  auth.by_proof(proof, role: 0)
+  auth.by_proof(auth.verify_token(request.bearer(), tokens.auditor), role: 0)
 }

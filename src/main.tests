@@ -951,6 +951,7 @@ test "the server won't start if the auditors' token has a stray newline or space
   with_only(["AUDITOR_TOKEN={token}", "REVIEWERS={pairs}"], autostart: false, () => {
     expect_token_is_refused()
     start(["AUDITOR_TOKEN={hex_token}", "REVIEWERS="])
+    wait(1s)
     expect holder_of(hex_token).get("/status").status() == 200
   })
 }
@@ -977,6 +978,7 @@ test "whatever the auditors' token is, it only reads, or else the server won't s
   with_only(["AUDITOR_TOKEN={token}", "REVIEWERS=ann:{hex_token}"], autostart: false, () => {
     if controls.has(extra) or (extra == " " and at != 16) { return expect_token_is_refused() }
     start([])
+    wait(1s)
     holder = holder_of(token)
     expect holder.get("/status").status() == 200
     expect decide(holder, [0], "open", "benign").status() == 403
