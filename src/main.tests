@@ -21,7 +21,8 @@ const auditor_token: Str = "the auditors' token for tests"
 const not_text: Str = "<FF-FE>"
 
 // `page_limit` is the log's own limit on a page, and it cuts off any that has over `breaks_after`.
-// Its entries become `replacement` once it has answered `replaced_after` requests.
+// Its entries become `replacement` once it has answered `replaced_after` requests. `scripted` has
+// replies that it sends in place of a page, by how many requests came before.
 shared type FakeLog {
   entries: List<Text> = [],
   page_limit: Int = 1000,
@@ -31,6 +32,7 @@ shared type FakeLog {
   asked_at: List<Moment> = [],
   replacement: List<Text> = [],
   replaced_after: Int? = none,
+  scripted: Map<Int, FakeResponse> = Map(),
 }
 
 FakeLog is Peers {
@@ -38,6 +40,7 @@ FakeLog is Peers {
     expect request.route == ["GET", "entries"]
     if @replaced_after == some(@asked_at.size) { @entries = @replacement }
     @asked_at.push(request.at)
+    if @scripted.get(@asked_at.size - 1) is some(reply) { return copy reply }
     if @retry_after is some(seconds) {
       return FakeResponse { status: 429, headers: [("retry-after", seconds)] }
     }
@@ -1836,6 +1839,36 @@ test "a request is served if it comes while an empty batch is being saved" {
 
     expect catches_up(10s) and last_error() is none
     expect_requests_apart(1s)
+  })
+}
+
+// ## An error reply that's cut off
+
+fn cut_off_error(status: Int, retry_after: Duration) -> FakeResponse {
+  headers: List<(Text, Text)> = [
+    ("retry-after", "{retry_after.seconds()}"),
+    ("content-length", "100"),
+    ("connection", "close"),
+  ]
+
+  FakeResponse { status, headers, body: "slow" }
+}
+
+test "a cut-off reply's Retry-After is obeyed, even after a restart and a request for a poll" {
+  set_time_limit(120s)
+  (earlier, status) = each((2, 429), (2, 500), (0, 403))
+  Peers.entries = ["pad 1.0.0 A"]
+  Peers.scripted[earlier] = cut_off_error(status, 1h)
+  with_server([reviewers, "POLL_INTERVAL=1h"], () => {
+    wait(10s)
+    expect last_error() is some(text) and text.contains("pause")
+    expect next_position() == min(earlier, 1)
+    kill()
+    start([])
+    ask_for_poll()
+    wait(59m, jumps: 20)
+    expect becomes_true(2m, () => Peers.asked_at.size > earlier + 1)
+    expect Peers.asked_at[earlier + 1] - Peers.asked_at[earlier] >= 1h
   })
 }
 
