@@ -83,10 +83,9 @@ test "a page from elsewhere in the log is a failure" {
   expect fetch_each([response_steps(5, 200, page.replace("4", each("3", "5")))]).ends == [none]
 }
 
-// Fetches what follows the entry in `page`. Returns where the batch ended, or why it failed.
-fn fetch_after_page(replies: [List<Step>]) -> Text {
+// Calls `f` with a log that sends `replies`, all of which have to be asked for.
+fn with_replies<T: Owned>(replies: [List<Step>], f: fn(LogServer) -> T) -> T {
   log = LogServer.new(web.site("http://log:80/v1"), 600)
-  last = batch.parse(4, page).entries[0]
   var asked = 0
   outcome = with_peers(
     1h,
@@ -97,11 +96,19 @@ fn fetch_after_page(replies: [List<Step>]) -> Text {
       asked += 1
       copy replies[asked - 1]
     },
-    () => "ends at {end_of(log.fetch_after(last, 50, 50, () => {}))}" catch e { "{e}" },
+    () => f(log),
   )
 
   expect asked == replies.size
-  outcome.result else panic("the fetch ended")
+  take outcome.result else panic("the fetch ended")
+}
+
+// Fetches what follows the entry in `page`. Returns where the batch ended, or why it failed.
+fn fetch_after_page(replies: [List<Step>]) -> Text {
+  last = batch.parse(4, page).entries[0]
+  with_replies(replies, log => "ends at {end_of(log.fetch_after(last, 50, 50, () => {}))}" catch e {
+    "{e}"
+  })
 }
 
 test "a page that skips the last entry shows a change, and one that's otherwise bad doesn't" {
@@ -153,4 +160,42 @@ test "the log's Retry-After holds up the next request" {
   busy = "HTTP/1.1 429 Too Many Requests\r\nretry-after: 20\r\ncontent-length: 0\r\n\r\n"
   run = fetch_each([send_and_close(busy), good_reply()])
   expect run.ends == [none, some(5)] and run.times_ms[1] - run.times_ms[0] >= 20_000
+}
+
+test "an error's Retry-After is passed on, however its body ends and whichever request it answers" {
+  set_time_limit(120s)
+  status = each(400, 403, 404, 408, 429, 500, 503, 507)
+  head = "HTTP/1.1 {status} No\r\nretry-after: 3600\r\n"
+  begun = send(5, "{head}content-length: 100\r\n\r\nslow")
+  errors: List<List<Step>> = [
+    send_and_close("{head}content-length: 4\r\n\r\nslow"),
+    send_and_close("{head}content-length: 100\r\n\r\nslow"),
+    send_and_close("{head}content-length: 100\r\n\r\n"),
+    send_and_close("{head}content-length: {17 << 20}\r\n\r\nslow"),
+    send_and_close("{head}transfer-encoding: chunked\r\n\r\n64\r\nslow"),
+    send_and_close("{head}transfer-encoding: chunked\r\n\r\nslow\r\n"),
+    send_and_close("{head}connection: close\r\n\r\nslow"),
+    [copy begun, Step { after_ms: 5, action: :reset }],
+    [begun],  // Then it stalls.
+  ]
+
+  // It answers an audit's first request, or any of a later poll's three.
+  is_first = each(true, false)
+  pages = [good_reply(), response_steps(5, 200, page.replace("4", "5"))]
+  var replies = copy pages[..if is_first { 0 } else { each(0..3) }]
+  replies.push(errors[each(0..errors.size)])
+  last = batch.parse(4, page).entries[0]
+  wait = with_replies(replies, log => {
+    _ = (if is_first {
+      log.fetch(0, 50)
+    } else {
+      log.fetch_after(last, 50, 50, () => {})
+    }) catch e {
+      return e.wait()
+    }
+
+    0s
+  })
+
+  expect wait == 1h
 }
