@@ -36,6 +36,7 @@
 - Publishing a yanked version again restores it, so lower ones are regressions once more.
 - A finding is never changed or withdrawn, even by a later yank. Only its state moves, and that starts as `open`.
 - A reply that's an error, is cut off, is over 16 MiB, isn't JSON (bad bytes or unescaped control bytes inside a string aside), or has an entry out of place or with no position, saves nothing. It's retried for ever, with waits that double up to 5 minutes, or as long as `Retry-After` asks, up to a day. Each retry asks for half as many entries, down to one.
+- `Retry-After` counts on any 4xx or 5xx, whichever request it answers, even if the body is cut off, stalls or is too large.
 - The last entry is the same if it has the same kind, package, version as written and, for a publication, digest. Any two unreadable entries are the same. If it's missing or different, that's retried like a bad reply, and there's no finding.
 - A poll's page begins with the last entry. If that page has nothing else, the poll asks again from the next position, and if that brings entries, it confirms the last entry once more. So a poll that finds nothing new makes two requests, and a log with one entry in a page takes three for each.
 - If that page is over 16 MiB, it serves only to confirm the last entry, as if it had nothing else.

@@ -24,8 +24,8 @@ pub fn LogServer.fetch(self, start: Int, limit: Int) -> Batch fails error.Error 
   claim if succeeds { result.start == start }
 
   reply = @ask(start, limit)
-  body = reply.full_body()
-  batch.parse(start, body) catch problem { fail refusal(problem) }
+  if reply.truncated { fail too_large() }
+  batch.parse(start, reply.body) catch problem { fail refusal(problem) }
 }
 
 // Fetches up to `limit` entries after `last`, and fails unless the log still has that one. Usually
@@ -71,7 +71,7 @@ fn LogServer.confirm(self, last: Entry, limit: Int) -> Batch fails error.Error {
     any read_overlap(_, _) returned page { page.after(last) == result }
   }
 
-  reply = @ask(last.position, limit, truncate_body: true)
+  reply = @ask(last.position, limit)
   page = read_overlap(last.position, reply) catch BadPage(problem) {
     if problem is :out_of_place(expected, found)
         and expected == last.position
@@ -89,16 +89,18 @@ fn LogServer.confirm(self, last: Entry, limit: Int) -> Batch fails error.Error {
 // a shorter one. Then the page only serves to confirm that entry.
 fn read_overlap(start: Int, reply: web.Response) -> Batch {
   if reply.truncated {
-    batch.parse_first(start, reply.body) else fail error.other("the log's page is too large")
+    batch.parse_first(start, reply.body) else fail too_large()
   } else {
     batch.parse(start, reply.body)
   }
 }
 
-fn LogServer.ask(self, start: Int, limit: Int, truncate_body: Bool = false) -> web.Response {
+// A body that's too large is returned as `truncated`.
+fn LogServer.ask(self, start: Int, limit: Int) -> web.Response {
   // If a reused connection is dropped, a plain GET is sent again at once, outside the request
-  // limit.
-  @api.request("/entries?start={start}&limit={limit}", web.Request { effect: :once, truncate_body })
+  // limit. Without `truncate_body`, an error whose body isn't whole loses its Retry-After.
+  request = web.Request { effect: :once, truncate_body: true }
+  @api.request("/entries?start={start}&limit={limit}", request)
 }
 
 fn refusal(problem: BadPage) -> error.Error {
@@ -108,6 +110,8 @@ fn refusal(problem: BadPage) -> error.Error {
       error.other("the log sent position {found} in place of {expected}")
   }
 }
+
+fn too_large() -> error.Error { error.other("the log's page is too large") }
 
 fn changed_at(position: Int) -> error.Error {
   error.other("the log has changed at position {position}")

@@ -140,6 +140,12 @@ test "the last entry is confirmed even if the log only sends it in a page that's
   }
 }
 
+test "a page of new entries that's too large is refused, and the error says so" {
+  set_time_limit(120s)
+  oversize = response_steps(5, 200, page.replace("4", "5") + " ".repeat(16 << 20))
+  expect fetch_after_page([good_reply(), oversize]).contains("too large")
+}
+
 test "no minute has more requests than the limit, counting those that fail" {
   limit = each(1, 7)
   replies = List.filled_by(20, i => response_steps(5, if i % 3 == 0 { 500 } else { 200 }, page))

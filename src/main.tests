@@ -1872,6 +1872,20 @@ test "a cut-off reply's Retry-After is obeyed, even after a restart and a reques
   })
 }
 
+test "a cut-off reply's Retry-After is obeyed if it's short enough for the queue to keep" {
+  set_time_limit(120s)
+  earlier = each(0, 2)
+  Peers.entries = ["pad 1.0.0 A"]
+  Peers.scripted[earlier] = cut_off_error(each(403, 429, 500), 90s)
+  with_server(() => {
+    wait(5s)
+    kill()
+    start([])
+    expect becomes_true(3m, () => Peers.asked_at.size > earlier + 1)
+    expect Peers.asked_at[earlier + 1] - Peers.asked_at[earlier] >= 90s
+  })
+}
+
 // ## Requests for a poll that race or fail
 
 // Returns how long the log was at the latest request that got 202, or else `promised`.
