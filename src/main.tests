@@ -628,6 +628,78 @@ test "an older database carries on, and is protected once it has examined one mo
   })
 }
 
+// ## The evidence of a change
+
+fn answer_next(reply: FakeResponse) { Peers.scripted[Peers.asked_at.size] = reply }
+
+fn busy_for(pause: Duration) -> FakeResponse {
+  FakeResponse { status: 503, headers: [("retry-after", "{pause.seconds()}")] }
+}
+
+fn error_has(words: Str) -> Bool { last_error() is some(text) and text.contains(words) }
+
+// Returns the status's `changed_position` and `changed_at`.
+fn latest_change() -> (Int, Moment)? {
+  status = auditor().get("/status")
+  position = json.decode<Int?>(status.json_at("changed_position"))
+  at = json.decode<Moment?>(status.json_at("changed_at"))
+  expect (position is none) == (at is none)
+  (try position, try at)
+}
+
+test "a later failure or pause doesn't hide that the log has changed" {
+  set_time_limit(120s)
+  Peers.entries = ["pad 1.0.0 A", "pad 2.0.0 C"]
+  with_server(["POLL_INTERVAL=1s"], () => {
+    expect catches_up(5s)
+    Peers.entries.truncate(1)
+    expect becomes_true(5s, () => last_error() == some("the log has changed at position 1"))
+
+    answer_next(FakeResponse { status: 500 })
+    expect becomes_true(5s, () => error_has("500")) and reports_change_at(1)
+    answer_next(busy_for(24h))
+    expect becomes_true(10s, () => error_has("pause")) and reports_change_at(1)
+
+    asked = Peers.asked_at.size
+    kill()
+    start([])
+    wait(2m)
+    expect error_has("pause") and reports_change_at(1) and Peers.asked_at.size == asked
+  })
+}
+
+test "a change that's undone leaves its position and time in the status" {
+  set_time_limit(120s)
+  Peers.entries = ["pad 1.0.0 A"]
+  with_server(["POLL_INTERVAL=1s"], () => {
+    expect catches_up(5s) and latest_change() is none
+    answer_next(FakeResponse { status: 500 })
+    expect becomes_true(5s, () => error_has("500")) and becomes_true(5s, () => last_error() is none)
+    expect latest_change() is none
+
+    changed_after = Clock.now()
+    Peers.entries = ["pad 1.0.0 B"]
+    expect becomes_true(5s, () => reports_change_at(0))
+    expect latest_change() is some((0, at)) and changed_after <= at <= Clock.now()
+
+    Peers.entries = ["pad 1.0.0 A", "pad 2.0.0 C"]
+    expect catches_up(10s) and last_error() is none and saved_findings().is_empty()
+    some((0, first_at)) = latest_change() else panic("the change is still shown")
+    kill()
+    start([])
+    wait(30s)
+    expect latest_change() == some((0, first_at)) and last_error() is none
+
+    Peers.entries.truncate(1)
+    expect becomes_true(5s, () => reports_change_at(1))
+    some((1, second_at)) = latest_change() else panic("the new change is shown")
+    expect second_at > first_at
+
+    // Each retry finds it again.
+    expect becomes_true(5s, () => latest_change() is some((1, at)) and at > second_at)
+  })
+}
+
 // ## A database that's blocked
 
 // Runs `scene` while another connection holds the lock that `statement` takes, for `time`.
