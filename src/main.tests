@@ -700,6 +700,68 @@ test "a change that's undone leaves its position and time in the status" {
   })
 }
 
+type Event = mended | refusal | bad_page | pause | restart | stall
+
+fn Event.happen(self) {
+  match self {
+    :mended => Peers.entries = honest_log + ["a 4 x"]
+    :refusal => answer_next(FakeResponse { status: 404 })
+    :bad_page =>
+      answer_next(FakeResponse { body: `{"entries":"the log has changed at position 2"}` })
+    :pause => answer_next(busy_for(6m))
+    :restart => {
+      kill()
+      start([])
+    }
+    :stall => while_locked("lock table log_cursor", 3m, () => wait(2m + 50s, jumps: 5))
+  }
+}
+
+test "whatever happens next, the status shows a change exactly if there was one" {
+  set_time_limit(5m)
+  Peers.entries = honest_log
+  with_server(["POLL_INTERVAL=5s"], () => {
+    wait(3s)
+    last_good_poll = polled_at()
+    has_changed = each(true, false)
+    if has_changed {
+      Peers.entries[2] = "a 3 y"
+      expect becomes_true(10s, () => reports_change_at(2))
+    }
+
+    for _ in 0..2 {
+      each(Event.all).happen()
+      for _ in 0..4 {
+        status = auditor().get("/status")
+        is_unmended = has_changed and status.text_at("polled_at") == last_good_poll
+        expect status.json_at("last_error").count("the log has changed at position 2")
+          == if is_unmended { 1 } else { 0 }
+        expect latest_change().map(change => change.0) == if has_changed { some(2) } else { none }
+        wait(2s)
+      }
+    }
+  })
+}
+
+test "whatever fails, a change that the status has shown is still there once it's undone" {
+  set_time_limit(5m)
+  Peers.entries = honest_log
+  with_server(["POLL_INTERVAL=4s"], () => {
+    wait(6s)
+    seen = simulate(() => {
+      Peers.entries[2] = "a 3 y"
+      wait(1s)
+      auditor().get("/status")
+    })
+
+    Peers.entries = honest_log + ["a 4 x"]
+    expect catches_up(10m) and last_error() is none
+    if seen.end is :status(200) and seen.contains("the log has changed") {
+      expect latest_change() is some((2, _))
+    }
+  })
+}
+
 // ## A database that's blocked
 
 // Runs `scene` while another connection holds the lock that `statement` takes, for `time`.
