@@ -20,6 +20,7 @@
 14. Once a request for a poll has got 202, every entry that was in the log is examined without waiting out `POLL_INTERVAL`, whichever copy answered, and even if that copy then stops.
 15. Asking for a poll changes neither which entries are flagged nor any decision.
 16. The auditors' token can never decide a finding or ask for a poll.
+17. Once `/status` has shown that the log changed, it always shows that it did, whatever the log does next and whatever restarts. A log that only grows is never shown so.
 
 ## Other rules
 - A version is one or more dotted numbers, then perhaps a `-pre.release` and a `+build`, in up to 255 bytes. Pre-releases are ordered as in Semantic Versioning. There's no leading `v`.
@@ -38,6 +39,8 @@
 - A reply that's an error, is cut off, is over 16 MiB, isn't JSON (bad bytes or unescaped control bytes inside a string aside), or has an entry out of place or with no position, saves nothing. It's retried for ever, with waits that double up to 5 minutes, or as long as `Retry-After` asks, up to a day. Each retry asks for half as many entries, down to one.
 - `Retry-After` counts on any 4xx or 5xx, whichever request it answers, even if the body is cut off, stalls or is too large.
 - The last entry is the same if it has the same kind, package, version as written and, for a publication, digest. Any two unreadable entries are the same. If it's missing or different, that's retried like a bad reply, and there's no finding.
+- Until a poll next succeeds, `last_error` begins with `the log has changed at position N`. Any later failure, pause or stall follows that, after a semicolon.
+- Each retry that finds the last entry missing or different is a new discovery, so it moves `changed_at`.
 - A poll's page begins with the last entry. If that page has nothing else, the poll asks again from the next position, and if that brings entries, it confirms the last entry once more. So a poll that finds nothing new makes two requests, and a log with one entry in a page takes three for each.
 - If that page is over 16 MiB, it serves only to confirm the last entry, as if it had nothing else.
 - A database from a build that didn't save the last entry has none to confirm, until it has examined one more.

@@ -135,5 +135,18 @@ pub Migrations is db.Schema {
         insert into poll_request (job_id) values (null)
         """,
     ),
+
+    // This has one row, from when a poll first finds the last entry missing or different.
+    db.step(
+      "create_log_change",
+      """
+        create table log_change (
+          is_only_row boolean primary key default true check (is_only_row),
+          position bigint not null,
+          found_at timestamptz not null,
+          is_mended boolean not null)
+        """,
+    ),
+    db_rules.on_delete("log_change_is_never_cleared", "log_change", "false"),
   ]
 }

@@ -76,6 +76,7 @@ pub fn examine_batch(edit tx: Tx, batch: Batch) -> Bool {
   }
 
   move_cursor(edit tx, from: batch.start, to: end)
+  mark_change_mended(edit tx)
   true
 }
 
@@ -213,6 +214,29 @@ fn save_last_entry(edit tx: Tx, entry: Entry) {
 
   tx.execute("delete from {LastEntry.rows()}")
   tx.insert(LastEntry.rows(), last)
+}
+
+// ## A change to the log
+
+// The latest time that a poll found the entry at `position` missing or different. It's mended once
+// a batch has been saved since, even an empty one.
+pub data LogChange is Row { position: Int, found_at: Moment, is_mended: Bool }
+LogChange is tables.Shared { name = "log_change" }
+
+pub fn latest_change(edit tx: Tx) -> LogChange? {
+  tx.one<LogChange>("select * from {LogChange.rows()}")
+}
+
+pub fn save_change(edit tx: Tx, position: Int) {
+  tx.execute("""
+    insert into {LogChange.rows()} (position, found_at, is_mended) values ({position}, now(), false)
+    on conflict (is_only_row) do update set
+      position = excluded.position, found_at = excluded.found_at, is_mended = false
+    """)
+}
+
+fn mark_change_mended(edit tx: Tx) {
+  tx.execute("update {LogChange.rows()} set is_mended = true where not is_mended")
 }
 
 // ## Versions' histories

@@ -373,3 +373,11 @@ test "the backports agree with a plain model" (steps: [LineStep; 24]) {
 
   expect backports(log) == expected
 }
+
+test "the database refuses to clear a change to the log" {
+  test_db.connect(connection => with db.Pool = db.new_pool(), db.Db = connection {
+    db.transaction(tx => save_change(edit tx, 7))
+    expect db.transaction(tx => tx.execute("delete from {LogChange.rows()}")) fails
+    expect db.snapshot(tx => latest_change(edit tx))?.position == some(7)
+  })
+}

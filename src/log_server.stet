@@ -8,6 +8,9 @@ import ./batch { BadPage, Batch, Entry }
 pub type LogServer { api: web.Client, pub readonly request_gap: Duration }
   claim @request_gap > 0s
 
+// The log has lost or changed the entry at `position`.
+pub data Changed { position: Int }
+
 pub type RequestsPerMinute = Int where 1 <= it <= 60_000
 
 // Requests are evenly spaced, so that they're within the limit however the log counts its minutes.
@@ -37,7 +40,7 @@ pub fn LogServer.fetch_after(
   overlap_limit: Int,
   limit: Int,
   between: fn() fails error.Error,
-) -> Batch fails error.Error {
+) -> Batch fails error.Error | Changed {
   claim if succeeds { result.start == last.position + 1 }
 
   // The first request finds `last`. New entries come with it, or else it's found again after them.
@@ -65,7 +68,7 @@ pub fn LogServer.fetch_after(
 }
 
 // Asks once for a page that begins with `last`, and returns the rest of it.
-fn LogServer.confirm(self, last: Entry, limit: Int) -> Batch fails error.Error {
+fn LogServer.confirm(self, last: Entry, limit: Int) -> Batch fails error.Error | Changed {
   claim if succeeds { result.start == last.position + 1 }
   claim if succeeds {
     any read_overlap(_, _) returned page { page.after(last) == result }
@@ -76,13 +79,13 @@ fn LogServer.confirm(self, last: Entry, limit: Int) -> Batch fails error.Error {
     if problem is :out_of_place(expected, found)
         and expected == last.position
         and found > expected {
-      fail changed_at(last.position)
+      fail Changed { position: last.position }
     }
 
     fail refusal(problem)
   }
 
-  page.after(last) else fail changed_at(last.position)
+  page.after(last) else fail Changed { position: last.position }
 }
 
 // The last entry can make a page too large that would have fit without it, and the log may not send
@@ -112,7 +115,3 @@ fn refusal(problem: BadPage) -> error.Error {
 }
 
 fn too_large() -> error.Error { error.other("the log's page is too large") }
-
-fn changed_at(position: Int) -> error.Error {
-  error.other("the log has changed at position {position}")
-}

@@ -1,5 +1,6 @@
 // These script the log server's replies, byte by byte.
 import client
+import error
 import fake_net
 import test_peers { Step, response_steps, send, with_peers }
 
@@ -84,7 +85,7 @@ test "a page from elsewhere in the log is a failure" {
 }
 
 // Calls `f` with a log that sends `replies`, all of which have to be asked for.
-fn with_replies<T: Owned>(replies: [List<Step>], f: fn(LogServer) -> T) -> T {
+fn with_replies<T: Owned>(replies: [List<Step>], f: fn(LogServer) -> T fails Changed) -> T {
   log = LogServer.new(web.site("http://log:80/v1"), 600)
   var asked = 0
   outcome = with_peers(
@@ -107,7 +108,10 @@ fn with_replies<T: Owned>(replies: [List<Step>], f: fn(LogServer) -> T) -> T {
 fn fetch_after_page(replies: [List<Step>]) -> Text {
   last = batch.parse(4, page).entries[0]
   with_replies(replies, log => "ends at {end_of(log.fetch_after(last, 50, 50, () => {}))}" catch e {
-    "{e}"
+    match e {
+      Changed(change) => "the log has changed at position {change.position}"
+      error.Error(other) => "{other}"
+    }
   })
 }
 
@@ -192,15 +196,17 @@ test "an error's Retry-After is passed on, however its body ends and whichever r
   replies.push(errors[each(0..errors.size)])
   last = batch.parse(4, page).entries[0]
   wait = with_replies(replies, log => {
-    _ = (if is_first {
-      log.fetch(0, 50)
-    } else {
-      log.fetch_after(last, 50, 50, () => {})
-    }) catch e {
-      return e.wait()
-    }
+    {
+      _ = if is_first {
+        log.fetch(0, 50)
+      } else {
+        log.fetch_after(last, 50, 50, () => {})
+      }
 
-    0s
+      0s
+    } catch error.Error(e) {
+      e.wait()
+    }
   })
 
   expect wait == 1h

@@ -17,15 +17,17 @@ import ./polling { Poller }
 import ./reports
 
 // The audit's tables are written only a whole batch at a time, by the job that fetched it. All else
-// that's written is a reviewer's decisions, and their requests for a poll.
+// that's written is a change to the log, a reviewer's decisions, and their requests for a poll.
 claim never uses Db.write except [
   ledger.examine_batch,
+  ledger.save_change,
   decisions.take_turn,
   decisions.save,
   polling.note_request_during,
 ]
 
 claim never uses ledger.examine_batch except [polling.Poller.save]
+claim never uses ledger.save_change except [polling.Poller.fetch]
 claim never uses decisions.save except [decisions.decide]
 
 // A job is only taken out of the queue to be brought forward.

@@ -668,6 +668,20 @@ test "a later failure or pause doesn't hide that the log has changed" {
   })
 }
 
+test "a later stall is shown beside a change to the log" {
+  set_time_limit(120s)
+  Peers.entries = ["pad 1.0.0 A"]
+  with_server(["POLL_INTERVAL=1s"], () => {
+    expect catches_up(5s)
+    Peers.entries = []
+    expect becomes_true(5s, () => reports_change_at(0))
+    while_locked("lock table log_cursor", 3m, () => {
+      wait(2m + 50s)
+      expect is_stalled() and reports_change_at(0)
+    })
+  })
+}
+
 test "a change that's undone leaves its position and time in the status" {
   set_time_limit(120s)
   Peers.entries = ["pad 1.0.0 A"]
@@ -759,6 +773,22 @@ test "whatever fails, a change that the status has shown is still there once it'
     if seen.end is :status(200) and seen.contains("the log has changed") {
       expect latest_change() is some((2, _))
     }
+  })
+}
+
+test "a change is kept even if the database is down when it's found, and it's then undone" {
+  Peers.entries = honest_log
+  with_server(["POLL_INTERVAL=5s"], () => {
+    wait(4s)
+    Peers.entries[2] = "a 3 y"
+    Peers.delay_ms = 1000
+    expect becomes_true(5s, () => Peers.asked_at.size == 4)
+    set_peer("sql", :down)
+    Peers.entries = honest_log + ["a 4 x"]
+    wait(10s)
+    set_peer("sql", :ok)
+    wait(30s)
+    expect next_position() == 4 and last_error() is none and latest_change() is some((2, _))
   })
 }
 
@@ -1757,7 +1787,8 @@ test "a reviewer's request has the log read to its end, and leaves the decisions
     ask_for_poll()
     expect becomes_true(10s, () => polled_at() > earlier_poll)
     expect auditor().get("/status").body
-      == "\{\"next_position\":2,\"polled_at\":\"{polled_at()}\",\"last_error\":null}"
+      == "\{\"next_position\":2,\"polled_at\":\"{polled_at()}\",\"last_error\":null,"
+        + `"changed_position":null,"changed_at":null}`
     expect cells(downloaded_rows(), [2, 10]) == ["1 confirmed"]
 
     wait(10s)

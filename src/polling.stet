@@ -1,8 +1,10 @@
 // Polls the log. There's always one job in the queue: it fetches the batch at the cursor, and the
 // transaction that saves that batch also queues the next job. A reviewer can cut its wait short.
+import backoff
 import error
 import json { Json }
 import sql { Row }
+import system
 import tasks
 import server/db { Tx }
 import server/http { Accepted, Staff }
@@ -11,8 +13,8 @@ import server/jobs_sql
 import server/row
 import server/verbs { Verbs }
 import ./batch { Batch }
-import ./ledger { Cursor }
-import ./log_server { LogServer }
+import ./ledger { Cursor, LogChange }
+import ./log_server { Changed, LogServer }
 
 pub type BatchSize = Int where 1 <= it <= 1000
 
@@ -92,22 +94,43 @@ fn queued_job(edit tx: Tx) -> QueuedJob? {
   tx.one<QueuedJob>("select * from st_jobs where queue = 'batches' limit 1")
 }
 
-// Returns how far the audit has got, and why polling is held up if it is.
-pub fn Poller.progress(self, edit tx: Tx) -> (Cursor, Text?) {
-  job = queued_job(edit tx) else return (ledger.cursor(edit tx), none)
+pub data Progress { cursor: Cursor, last_error: Text?, change: LogChange? }
+
+pub fn Poller.progress(self, edit tx: Tx) -> Progress {
+  change = ledger.latest_change(edit tx)
+  job = queued_job(edit tx) else return Progress {
+    cursor: ledger.cursor(edit tx),
+    last_error: with_change(change, none),
+    change,
+  }
+
   poll = read_poll(row.required(job.value))
   cursor = poll.cursor else ledger.cursor(edit tx)
-  if job.last_error is some(failure) { return (cursor, failure) }
+  Progress { cursor, last_error: with_change(change, @holdup(edit tx, job, poll)), change }
+}
+
+// Until it's mended, a change to the log comes before whatever else is holding polling up.
+fn with_change(change: LogChange?, holdup: Text?) -> Text? {
+  if change is not some(found) or found.is_mended { return holdup }
+  changed = describe_change(found.position).text()
+  if holdup is some(later) and later != changed { "{changed}; {later}" } else { changed }
+}
+
+fn describe_change(position: Int) -> LogLine { "the log has changed at position {position}" }
+
+// Returns why the job is held up, if it is.
+fn Poller.holdup(self, edit tx: Tx, job: QueuedJob, poll: Poll) -> Text? {
+  if job.last_error is some(failure) { return failure }
 
   // For an older build's job that has started, this supposes that it waited a whole interval.
   due_at =
     poll.due_at else job.due_at else row.required(job.added_at) + max(@log.request_gap, @interval)
 
   if database_time(edit tx) - due_at >= @stall_time() {
-    return (cursor, "stalled: the poll that was due at {due_at} hasn't been saved")
+    return "stalled: the poll that was due at {due_at} hasn't been saved"
   }
 
-  (cursor, if poll.reason.is_empty() { none } else { poll.reason })
+  if poll.reason.is_empty() { none } else { poll.reason }
 }
 
 // At one request a minute, the gaps between a poll's three requests take 2 minutes by themselves.
@@ -136,6 +159,16 @@ fn Poller.fetch(self, earlier_tries: Int) -> Answer {
       }
   }
 
+  // A change to the log is saved only if it was found, and is reported only once it's saved.
+  claim before ledger.save_change(_, position) {
+    last ledger.last_entry(_, _) returned found
+      and found is some(entry)
+      and position == entry.position
+      and LogServer.fetch_after failed Changed
+  }
+
+  claim before describe_change(position) { ledger.save_change(_, position) returned _ }
+
   (start, last_entry) = db.snapshot(tx => {
     cursor = ledger.cursor(edit tx)
     (cursor.next_position, ledger.last_entry(edit tx, cursor))
@@ -152,13 +185,32 @@ fn Poller.fetch(self, earlier_tries: Int) -> Answer {
       some(last) => @log.fetch_after(last, overlap_limit, limit, () => @wait_to_ask_again())
       none => @log.fetch(start, limit)
     }
-  } catch e {
-    // The queue obeys a short Retry-After, but would cut a longer one down to about its own waits.
-    if e.wait() > longest_wait { return :pause(min(e.wait(), longest_pause)) }
-    fail e
+  } catch failure {
+    match failure {
+      Changed(change) => {
+        save_change(change.position)
+        fail error.other(describe_change(change.position))
+      }
+      error.Error(e) => {
+        // The queue obeys a short Retry-After, but would cut a longer one down to about its own
+        // waits.
+        if e.wait() > longest_wait { return :pause(min(e.wait(), longest_pause)) }
+        fail e
+      }
+    }
   }
 
   :batch(fetched)
+}
+
+// The log may be put back before it's asked again, so this keeps at it until the job's try is
+// ended.
+fn save_change(position: Int) {
+  backoff.retry_any_failure(
+    () => db.transaction(tx => ledger.save_change(edit tx, position)),
+    max_attempts: system.no_limit,
+    max_delay: 1s,
+  )
 }
 
 fn Poller.wait_to_ask_again(self) {

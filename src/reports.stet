@@ -19,12 +19,25 @@ pub fn add_routes(edit router: http.Router<Text>, poller: Poller) {
   router.stream("GET /decisions.csv", download_decisions)
 }
 
-data Status { next_position: Int, polled_at: Moment?, last_error: Text? }
+data Status {
+  next_position: Int,
+  polled_at: Moment?,
+  last_error: Text?,
+  changed_position: Int?,
+  changed_at: Moment?,
+}
+
 Status is Json { writes_null = true }
 
 fn status_of(edit tx: Tx, poller: Poller) -> Status {
-  (cursor, last_error) = poller.progress(edit tx)
-  Status { next_position: cursor.next_position, polled_at: cursor.polled_at, last_error }
+  progress = poller.progress(edit tx)
+  Status {
+    next_position: progress.cursor.next_position,
+    polled_at: progress.cursor.polled_at,
+    last_error: progress.last_error,
+    changed_position: progress.change?.position,
+    changed_at: progress.change?.found_at,
+  }
 }
 
 // ## The findings
