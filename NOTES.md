@@ -41,6 +41,7 @@
 - The last entry is the same if it has the same kind, package, version as written and, for a publication, digest. Any two unreadable entries are the same. If it's missing or different, that's retried like a bad reply, and there's no finding.
 - Until a poll next succeeds, `last_error` begins with `the log has changed at position N`. Any later failure, pause or stall follows that, after a semicolon.
 - Each retry that finds the last entry missing or different is a new discovery, so it moves `changed_at`.
+- A change that an older build was still showing in `last_error` is kept, with the upgrade's time as its `changed_at`.
 - A poll's page begins with the last entry. If that page has nothing else, the poll asks again from the next position, and if that brings entries, it confirms the last entry once more. So a poll that finds nothing new makes two requests, and a log with one entry in a page takes three for each.
 - If that page is over 16 MiB, it serves only to confirm the last entry, as if it had nothing else.
 - A database from a build that didn't save the last entry has none to confirm, until it has examined one more.

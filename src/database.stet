@@ -148,5 +148,15 @@ pub Migrations is db.Schema {
         """,
     ),
     db_rules.on_delete("log_change_is_never_cleared", "log_change", "false"),
+
+    // An older build had a change only in its job's error, which doesn't say when that was.
+    db.step(
+      "keep_older_log_change",
+      """
+        insert into log_change (position, found_at, is_mended)
+        select substring(last_error from '[0-9]+$')::bigint, now(), false from st_jobs
+        where queue = 'batches' and last_error ~ '^the log has changed at position [0-9]+$'
+        """,
+    ),
   ]
 }

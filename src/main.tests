@@ -937,6 +937,28 @@ test "a job that an older build queued can stall" {
   })
 }
 
+test "a change that an older build was showing outlasts the upgrade, and no other error is one" {
+  has_changed = each(true, false)
+  words = "the log has changed at position 2"
+  failure = if has_changed { copy words } else { "the log's page is malformed: {words}" }
+  Peers.entries = honest_log
+  Peers.scripted[0] = FakeResponse { status: 500 }
+  log_url = "LOG_URL={peer_address("log")}"
+  steps = database.Migrations.steps[..17]
+  test_db.run(main, steps, autostart: false, settings: [log_url, token_setting], () => {
+    queue_as_older_build(0s, "")
+    with db.Pool = db.new_pool(), db.Db = test_db.of_scene() {
+      _ = db.execute("update st_call set tries = 1, last_error = {failure}")
+    }
+
+    start([])
+    wait(500ms)
+    expect becomes_true(5s, () => error_has("500")) and reports_change_at(2) == has_changed
+    expect catches_up(10s) and last_error() is none
+    expect latest_change().map(change => change.0) == if has_changed { some(2) } else { none }
+  })
+}
+
 test "another error is shown in place of a stall" {
   Peers.breaks_after = 0
   with_server(() => {
