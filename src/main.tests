@@ -2130,3 +2130,50 @@ test "reviewers who ask at the same time all get 202, and leave one job" {
     expect_requests_apart(1s)
   })
 }
+
+// ## Catching up
+
+// Returns `next_position` if the status says `caught_up`.
+fn caught_up_at() -> Int? {
+  status = auditor().get("/status")
+  if status.json_at("caught_up") == "false" { return none }
+  expect status.json_at("caught_up") == "true" and status.json_at("last_error") == "null"
+  status.int_at("next_position")
+}
+
+// Reads the status until it says `caught_up`, and returns that reply's `next_position`.
+fn next_caught_up_at(time: Duration) -> Int? {
+  var position: Int? = none
+  _ = becomes_true(time, () => {
+    position = caught_up_at()
+    position is not none
+  })
+
+  position
+}
+
+test "a sheet that's fetched once the status is caught up has a swap at the end of a backlog" {
+  set_time_limit(120s)
+  with_server([reviewers, "POLL_INTERVAL=1h"], () => {
+    expect next_caught_up_at(5s) == some(0)
+    for patch in 0..3000 { Peers.entries.push("ink 1.0.{patch} C") }
+    Peers.entries.push("ink 1.0.7 D")
+    wait(10s)
+    expect caught_up_at() == some(0)
+
+    ask_for_poll()
+    expect next_caught_up_at(1m) == some(3001)
+    expect cells(downloaded_rows(), [0, 2, 5]) == ["changed_digest 3000 7"]
+  })
+}
+
+test "an empty page from before a request doesn't show the audit as caught up" {
+  Peers.entries = ["pad 1.0.0 A"]
+  Peers.scripted[2] = FakeResponse { body: sample_log.page([], 1, 1), delay_ms: 5000 }
+  with_server([reviewers, "POLL_INTERVAL=1h"], () => {
+    expect becomes_true(5s, () => Peers.asked_at.size == 3)
+    Peers.entries.push("pad 1.0.0 B")
+    ask_for_poll()
+    expect next_caught_up_at(1m) == some(2) and saved_findings() == ["1 changed_digest 0"]
+  })
+}
