@@ -686,7 +686,7 @@ test "a change that's undone leaves its position and time in the status" {
   set_time_limit(120s)
   Peers.entries = ["pad 1.0.0 A"]
   with_server(["POLL_INTERVAL=1s"], () => {
-    expect catches_up(5s) and latest_change() is none
+    expect next_caught_up_at(5s) == some(1) and latest_change() is none
     answer_next(FakeResponse { status: 500 })
     expect becomes_true(5s, () => error_has("500")) and becomes_true(5s, () => last_error() is none)
     expect latest_change() is none
@@ -695,9 +695,10 @@ test "a change that's undone leaves its position and time in the status" {
     Peers.entries = ["pad 1.0.0 B"]
     expect becomes_true(5s, () => reports_change_at(0))
     expect latest_change() is some((0, at)) and changed_after <= at <= Clock.now()
+    expect caught_up_at() is none
 
     Peers.entries = ["pad 1.0.0 A", "pad 2.0.0 C"]
-    expect catches_up(10s) and last_error() is none and saved_findings().is_empty()
+    expect next_caught_up_at(10s) == some(2) and saved_findings().is_empty()
     some((0, first_at)) = latest_change() else panic("the change is still shown")
     kill()
     start([])
@@ -858,7 +859,7 @@ test "whatever blocks a poll, the status promptly says so from 2 minutes after i
       wait(25s + 2m - 1s)
       expect prompt_status() == healthy
       wait(7s)
-      expect prompt_status().contains("stalled")
+      expect prompt_status().contains("stalled") and caught_up_at() is none
       if each(true, false) {
         kill()
         start([])
@@ -920,6 +921,7 @@ test "a job that an older build queued runs on time, and shows only its own reas
     queue_as_older_build(10m, reason)
     start([])
     wait(9m + 50s)
+    expect caught_up_at() is none
     expect consistently(12s, () => (last_error() else "") == reason and next_position() == 0)
     expect catches_up(10s) and last_error() is none and queued_jobs() == 1
   })
@@ -2049,7 +2051,7 @@ test "a cut-off reply's Retry-After is obeyed, even after a restart and a reques
   with_server([reviewers, "POLL_INTERVAL=1h"], () => {
     wait(10s)
     expect last_error() is some(text) and text.contains("pause")
-    expect next_position() == min(earlier, 1)
+    expect next_position() == min(earlier, 1) and caught_up_at() is none
     kill()
     start([])
     ask_for_poll()
@@ -2099,7 +2101,7 @@ test "whatever fails, a request that got 202 is served, and the same entries are
     })
 
     Peers.delay_ms = 0
-    expect becomes_true(10m, () => next_position() >= promised)
+    expect next_caught_up_at(10m) is some(position) and position >= promised
 
     // A reviewer who had no answer can safely ask again.
     ask_for_poll()
@@ -2126,7 +2128,7 @@ test "reviewers who ask at the same time all get 202, and leave one job" {
     })
 
     expect replies.all(reply => reply.status() == 202) and queued_jobs() == 1
-    expect catches_up(10s) and saved_findings() == ["1 changed_digest 0"]
+    expect next_caught_up_at(10s) == some(2) and saved_findings() == ["1 changed_digest 0"]
     expect_requests_apart(1s)
   })
 }
@@ -2175,5 +2177,77 @@ test "an empty page from before a request doesn't show the audit as caught up" {
     Peers.entries.push("pad 1.0.0 B")
     ask_for_poll()
     expect next_caught_up_at(1m) == some(2) and saved_findings() == ["1 changed_digest 0"]
+  })
+}
+
+// With the short interval, there's no wait for a request to cut short.
+test "wherever a request falls, the status isn't caught up until the log has been examined" {
+  set_time_limit(5m)
+  Peers.entries = ["pad 1.0.0 A"]
+  Peers.delay_ms = 1000
+  interval = each("1s", "6s")
+  with_server([reviewers, "POLL_INTERVAL={interval}", "LOG_REQUESTS_PER_MINUTE=30"], () => {
+    expect next_caught_up_at(20s) == some(1)
+    wait(700ms * each(0..15))
+    Peers.entries.push("pad 1.0.0 B")
+    ask_for_poll()
+    expect caught_up_at() is none
+    if each(true, false) {
+      scenarios.send_sigterm()
+      start([])
+    }
+
+    expect next_caught_up_at(1m) == some(2) and saved_findings() == ["1 changed_digest 0"]
+  })
+}
+
+test "a request that comes between polls is served by just the next one" {
+  set_time_limit(120s)
+  Peers.entries = ["pad 1.0.0 A"]
+  with_server([reviewers, "POLL_INTERVAL={each("1s", "1h")}", "LOG_REQUESTS_PER_MINUTE=6"], () => {
+    expect next_caught_up_at(30s) == some(1)
+    for _ in 0..2 {
+      asked = Peers.asked_at.size
+      for client in [ann(), bob()] { ask_for_poll(client) }
+      expect next_caught_up_at(1m) == some(1) and Peers.asked_at.size == asked + 2
+    }
+  })
+}
+
+test "the status is caught up from a poll that finds nothing new, until one finds more or fails" {
+  set_time_limit(120s)
+  Peers.delay_ms = 2000
+  with_server(["POLL_INTERVAL=1s"], () => {
+    expect caught_up_at() is none
+    expect next_caught_up_at(5s) == some(0)
+    expect consistently(10s, () => caught_up_at() == some(0))
+
+    Peers.entries = ["pad 1.0.0 A"]
+    expect catches_up(10s) and consistently(4s, () => caught_up_at() is none)
+    expect next_caught_up_at(5s) == some(1)
+    kill()
+    start([])
+    expect consistently(40s, () => caught_up_at() == some(1))
+
+    match each(0..3) {
+      0 => answer_next(FakeResponse { status: 500 })
+      1 => answer_next(busy_for(6m))
+      else => Peers.entries = ["pad 1.0.0 B"]
+    }
+
+    expect becomes_true(10s, () => last_error() is not none) and caught_up_at() is none
+    Peers.entries = ["pad 1.0.0 A"]
+    wait(6m, jumps: 10)
+    expect next_caught_up_at(20s) == some(1)
+  })
+}
+
+test "a log that grows during every poll is never shown as caught up" {
+  Peers.entries = ["?"]
+  with_server(() => {
+    expect consistently(10s, () => {
+      Peers.entries.push("?")
+      caught_up_at() is none
+    })
   })
 }
