@@ -21,6 +21,7 @@
 15. Asking for a poll changes neither which entries are flagged nor any decision.
 16. The auditors' token can never decide a finding or ask for a poll.
 17. Once `/status` has shown that the log changed, it always shows that it did, whatever the log does next and whatever restarts. A log that only grows is never shown so.
+18. After a request for a poll has got 202, `caught_up` is never true until every entry that was then in the log has been examined.
 
 ## Other rules
 - A version is one or more dotted numbers, then perhaps a `-pre.release` and a `+build`, in up to 255 bytes. Pre-releases are ordered as in Semantic Versioning. There's no leading `v`.
@@ -52,7 +53,7 @@
 - A new `POLL_INTERVAL` applies once the poll that's already queued has run.
 - A request for a poll cuts short only `POLL_INTERVAL`. It still gets 202, but the poll waits for the gap between requests (rule 7), for the log's `Retry-After`, and for the wait before a retry.
 - A poll that's been brought forward is due from then, so it can stall 2 minutes later. Asking again never puts a poll off, or hides a stall or an error.
-- A poll that has begun, or is being retried, may have read the log too early for a request. So it's neither stopped nor relied on: if it finds nothing new, one more follows it.
+- A poll that has begun, or is being retried, may have read the log too early for a request. So it's neither stopped nor relied on: if it finds nothing new, one more follows it, and `caught_up` waits for that.
 - The body of a request for a poll is ignored, but one over 1 KiB gets 413.
 - To audit another log, use another database.
 - The server won't start if `AUDITOR_TOKEN` is under 16 bytes, begins or ends with a space, has a control character or isn't valid text. The error names the setting, and doesn't show the token.

@@ -158,5 +158,11 @@ pub Migrations is db.Schema {
         where queue = 'batches' and last_error ~ '^the log has changed at position [0-9]+$'
         """,
     ),
+
+    // This is the latest job that a request for a poll found waiting, and left as it was.
+    db.step(
+      "add_poll_request_waiting_job_id",
+      "alter table poll_request add column waiting_job_id text",
+    ),
   ]
 }

@@ -23,6 +23,7 @@ claim never uses Db.write except [
   ledger.save_change,
   decisions.take_turn,
   decisions.save,
+  polling.note_request_before,
   polling.note_request_during,
 ]
 

@@ -954,8 +954,8 @@ test "a change that an older build was showing outlasts the upgrade, and no othe
     }
 
     start([])
-    wait(500ms)
-    expect becomes_true(5s, () => error_has("500")) and reports_change_at(2) == has_changed
+    expect becomes_true(5s, () => Peers.asked_at.size == 1)
+    expect becomes_true(1s, () => error_has("500")) and reports_change_at(2) == has_changed
     expect catches_up(10s) and last_error() is none
     expect latest_change().map(change => change.0) == if has_changed { some(2) } else { none }
   })
@@ -1812,7 +1812,7 @@ test "a reviewer's request has the log read to its end, and leaves the decisions
     expect becomes_true(10s, () => polled_at() > earlier_poll)
     expect auditor().get("/status").body
       == "\{\"next_position\":2,\"polled_at\":\"{polled_at()}\",\"last_error\":null,"
-        + `"changed_position":null,"changed_at":null}`
+        + `"changed_position":null,"changed_at":null,"caught_up":true}`
     expect cells(downloaded_rows(), [2, 10]) == ["1 confirmed"]
 
     wait(10s)

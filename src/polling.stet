@@ -25,7 +25,14 @@ pub data Poller { log: LogServer, batch_size: BatchSize, interval: Duration }
 // - `cursor` is a copy, which can be read while the ledger's is locked. It's never behind, since
 //   the transaction that moves that one also queues the next job.
 // - `reason` is why the job was put off, which is usually nothing.
-data Poll { due_at: Moment? = none, cursor: Cursor? = none, reason: Text = "" }
+// - `is_caught_up` is whether the poll that queued it found nothing new, with no request to serve.
+data Poll {
+  due_at: Moment? = none,
+  cursor: Cursor? = none,
+  reason: Text = "",
+  is_caught_up: Bool = false,
+}
+
 Poll is Json { is_saved = true }
 
 // An older build's job is just the text of its reason.
@@ -94,19 +101,40 @@ fn queued_job(edit tx: Tx) -> QueuedJob? {
   tx.one<QueuedJob>("select * from st_jobs where queue = 'batches' limit 1")
 }
 
-pub data Progress { cursor: Cursor, last_error: Text?, change: LogChange? }
+pub data Progress { cursor: Cursor, last_error: Text?, change: LogChange?, is_caught_up: Bool }
 
 pub fn Poller.progress(self, edit tx: Tx) -> Progress {
+  // A change that was saved is always shown, and is an error until it's mended.
+  claim if succeeds {
+    last ledger.latest_change(_) returned saved
+      and result.change == saved
+      and if saved is some(change) and not change.is_mended { result.last_error is not none }
+  }
+
+  // It's never caught up while there's an error, or a request that the job has yet to serve.
+  claim if succeeds and result.is_caught_up {
+    result.last_error is none
+      and (last read_poll(_) returned poll and poll.is_caught_up)
+      and (last queued_job(_) returned found
+        and found is some(job)
+        and job.id is some(id)
+        and has_request(_, id) returned false)
+  }
+
   change = ledger.latest_change(edit tx)
   job = queued_job(edit tx) else return Progress {
     cursor: ledger.cursor(edit tx),
     last_error: with_change(change, none),
     change,
+    is_caught_up: false,
   }
 
   poll = read_poll(row.required(job.value))
   cursor = poll.cursor else ledger.cursor(edit tx)
-  Progress { cursor, last_error: with_change(change, @holdup(edit tx, job, poll)), change }
+  last_error = with_change(change, @holdup(edit tx, job, poll))
+  is_caught_up =
+    poll.is_caught_up and last_error is none and not has_request(edit tx, row.required(job.id))
+  Progress { cursor, last_error, change, is_caught_up }
 }
 
 // Until it's mended, a change to the log comes before whatever else is holding polling up.
@@ -139,13 +167,19 @@ fn Poller.stall_time(self) -> Duration { max(2m, @log.request_gap * 2 + 30s) }
 // The queue goes by the database's clock, which may differ from this machine's.
 fn database_time(edit tx: Tx) -> Moment { row.required(tx.one<Moment>("select clock_timestamp()")) }
 
-fn queue_next(edit tx: Tx, wait: Duration, reason: Str = "") {
+fn queue_next(edit tx: Tx, wait: Duration, reason: Str = "", is_caught_up: Bool = false) {
   due_at = database_time(edit tx) + wait
-  queue(edit tx, due_at, ledger.cursor(edit tx), reason)
+  queue(edit tx, due_at, ledger.cursor(edit tx), reason, is_caught_up)
 }
 
-fn queue(edit tx: Tx, due_at: Moment, cursor: Cursor, reason: Str = "") {
-  Batches {}.add(edit tx, owner, Poll { due_at, cursor, reason }, at: due_at)
+fn queue(
+  edit tx: Tx,
+  due_at: Moment,
+  cursor: Cursor,
+  reason: Str = "",
+  is_caught_up: Bool = false,
+) {
+  Batches {}.add(edit tx, owner, Poll { due_at, cursor, reason, is_caught_up }, at: due_at)
 }
 
 fn Poller.fetch(self, earlier_tries: Int) -> Answer {
@@ -242,11 +276,11 @@ fn Poller.save(self, edit tx: Tx, job_id: Str, answer: Answer) {
 
   // The chain of jobs neither ends nor forks, and leaves a gap between requests.
   claim if succeeds { queue_next.calls.size == 1 }
-  claim before queue_next(_, wait, _) { wait >= @log.request_gap }
+  claim before queue_next(_, wait, _, _) { wait >= @log.request_gap }
 
   // Unless the log asked for a pause, the next job only waits longer than that after an empty page
   // that no request came during. Then it waits the whole interval.
-  claim before queue_next(_, wait, reason) {
+  claim before queue_next(_, wait, reason, _) {
     if answer is :batch(fetched) {
       reason.is_empty()
         and if was_requested_during(_, job_id) returned false {
@@ -257,14 +291,24 @@ fn Poller.save(self, edit tx: Tx, job_id: Str, answer: Answer) {
     }
   }
 
+  // The audit is caught up exactly after an empty page at the cursor that no request came during.
+  claim before queue(_, _, _, _, is_caught_up) {
+    is_caught_up
+      == (answer is :batch(fetched)
+        and fetched.entries.is_empty()
+        and ledger.examine_batch returned true
+        and was_requested_during(_, job_id) returned false)
+  }
+
   match answer {
     :pause(wait) =>
       queue_next(edit tx, max(@log.request_gap, wait), "the log asked for a pause of {wait}")
     :batch(batch) => {
       // Only an empty page shows that the log has ended, since it may limit a page's size itself.
-      is_caught_up = ledger.examine_batch(edit tx, batch) and batch.entries.is_empty()
-      may_rest = is_caught_up and not was_requested_during(edit tx, job_id)
-      queue_next(edit tx, max(@log.request_gap, if may_rest { @interval } else { 0s }))
+      is_at_end = ledger.examine_batch(edit tx, batch) and batch.entries.is_empty()
+      is_caught_up = is_at_end and not was_requested_during(edit tx, job_id)
+      wait = max(@log.request_gap, if is_caught_up { @interval } else { 0s })
+      queue_next(edit tx, wait, is_caught_up: is_caught_up)
     }
   }
 }
@@ -305,7 +349,7 @@ fn Poller.request_poll(self, edit tx: Tx) {
 }
 
 // Replaces a job that's waiting out the interval with one that's due as soon as the log's limit
-// allows.
+// allows. Either way, the audit no longer shows as caught up.
 fn Poller.bring_forward(self, edit tx: Tx, job: QueuedJob) {
   // The chain of jobs neither ends nor forks.
   claim if succeeds {
@@ -313,11 +357,20 @@ fn Poller.bring_forward(self, edit tx: Tx, job: QueuedJob) {
   }
 
   // A poll is never put off, a pause is never cut short, and the gap between requests is kept.
-  claim before queue(_, due_at, _, _) {
+  claim before queue(_, due_at, _, _, _) {
     (job.due_at is some(was_due_at) and due_at < was_due_at)
       and (job.added_at is some(added_at) and due_at >= added_at + @log.request_gap)
       and last read_poll(_) returned poll
       and poll.reason.is_empty()
+  }
+
+  // A job that says that the audit is caught up is replaced by one that doesn't, or gets a note.
+  claim before queue(_, _, _, _, is_caught_up) { not is_caught_up }
+  claim if succeeds {
+    last read_poll(_) returned poll
+      and if poll.is_caught_up {
+        queue called or (job.id is some(id) and note_request_before(_, id) returned _)
+      }
   }
 
   poll = read_poll(row.required(job.value))
@@ -332,7 +385,16 @@ fn Poller.bring_forward(self, edit tx: Tx, job: QueuedJob) {
   if not is_paused and job.due_at is some(due_at) and soonest < due_at {
     Batches {}.cancel(edit tx, owner, row.required(job.id))
     queue(edit tx, soonest, cursor)
+  } else if poll.is_caught_up {
+    note_request_before(edit tx, row.required(job.id))
   }
+}
+
+// The job will serve the request itself, so this note is only for the status.
+fn note_request_before(edit tx: Tx, job_id: Str) {
+  tx.execute("""
+    update poll_request set waiting_job_id = {job_id} where waiting_job_id is distinct from {job_id}
+    """)
 }
 
 // A job that has begun may already have its answer, from before the request. Canceling it could
@@ -345,4 +407,13 @@ fn note_request_during(edit tx: Tx, job_id: Str) {
 
 fn was_requested_during(edit tx: Tx, job_id: Str) -> Bool {
   row.required(tx.one<Bool>("select exists (select 1 from poll_request where job_id = {job_id})"))
+}
+
+// Returns whether a request left either kind of note for the job.
+fn has_request(edit tx: Tx, job_id: Str) -> Bool {
+  row.required(
+    tx.one<Bool>(
+      "select exists (select 1 from poll_request where {job_id} in (job_id, waiting_job_id))"
+    )
+  )
 }

@@ -25,6 +25,7 @@ data Status {
   last_error: Text?,
   changed_position: Int?,
   changed_at: Moment?,
+  caught_up: Bool,
 }
 
 Status is Json { writes_null = true }
@@ -37,6 +38,7 @@ fn status_of(edit tx: Tx, poller: Poller) -> Status {
     last_error: progress.last_error,
     changed_position: progress.change?.position,
     changed_at: progress.change?.found_at,
+    caught_up: progress.is_caught_up,
   }
 }
 
