@@ -42,6 +42,7 @@ pub fn LogServer.fetch_after(
   between: fn() fails error.Error,
 ) -> Batch fails error.Error | Changed {
   claim if succeeds { result.start == last.position + 1 }
+  claim if fails Changed(change) { change.position == last.position }
 
   // The first request finds `last`. New entries come with it, or else it's found again after them.
   claim before LogServer.confirm(_, entry, _) { entry == last }
@@ -70,6 +71,7 @@ pub fn LogServer.fetch_after(
 // Asks once for a page that begins with `last`, and returns the rest of it.
 fn LogServer.confirm(self, last: Entry, limit: Int) -> Batch fails error.Error | Changed {
   claim if succeeds { result.start == last.position + 1 }
+  claim if fails Changed(change) { change.position == last.position }
   claim if succeeds {
     any read_overlap(_, _) returned page { page.after(last) == result }
   }

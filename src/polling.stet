@@ -193,7 +193,8 @@ fn Poller.fetch(self, earlier_tries: Int) -> Answer {
       }
   }
 
-  // A change to the log is saved only if it was found, and is reported only once it's saved.
+  // A change that's found goes to be saved, no other does, and it's only reported once it's saved.
+  claim after LogServer.fetch_after(_, _, _, _, _) failed Changed(_) { save_change called }
   claim before ledger.save_change(_, position) {
     last ledger.last_entry(_, _) returned found
       and found is some(entry)
