@@ -91,6 +91,13 @@ def wait_to_catch_up(copy, seconds):
     )
 
 
+def is_caught_up(copy):
+    """For use after a request, while the log isn't growing."""
+    status = json.loads(call(copy, "GET", "/status")[1])
+    assert not status["caught_up"] or status["next_position"] == len(log), status
+    return status["caught_up"]
+
+
 def wait_to_rest():
     wait_until(lambda: time.monotonic() - asked_at[-1] > 2, 30)
 
@@ -106,7 +113,7 @@ def ask_through_a_second_copy():
     wait_to_rest()
     publish("pad", "1.0.0", "F")
     ask(1)
-    wait_to_catch_up(0, 10)
+    wait_until(lambda: is_caught_up(0), 10)
     wait_to_catch_up(1, 10)
     assert findings() == [("changed_digest", 1, 0)]
 
@@ -119,6 +126,7 @@ def ask_as_the_last_poll_ends():
         time.sleep(random.uniform(0.03, 0.07))
         publish("pad", f"2.{turn}", "A")
         ask(turn % 2)
+        is_caught_up(1 - turn % 2)
         wait_to_catch_up(0, 10)
 
 
@@ -142,6 +150,7 @@ def ask_from_all_sides():
             stop.set()
     for asker in askers:
         asker.result()
+    wait_until(lambda: is_caught_up(1), 10)
 
 
 def ask_a_copy_that_then_dies():
@@ -149,7 +158,7 @@ def ask_a_copy_that_then_dies():
     publish("pad", "0.9.0", "E")
     ask(1)
     copies[1].kill()
-    wait_to_catch_up(0, 60)
+    wait_until(lambda: is_caught_up(0), 60)
 
 
 publish("pad", "1.0.0", "A")

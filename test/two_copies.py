@@ -2,7 +2,8 @@
 """Two copies of the built program audit one log, while one of them is killed and restarted.
 
 The log has full pages of the largest entries allowed, and a package with thousands of versions.
-Once they've caught up, the log changes its last entry, and then puts it back.
+Once they've caught up, the log changes its last entry, and then puts it back. Last, it loses an
+entry, and asks for a day's pause in a reply that's cut off.
 Set ENTRIES to try a longer one.
 """
 import csv
@@ -51,11 +52,16 @@ def make_log():
 
 log, expected = make_log()
 asked_at = []
+is_busy = False
 
 
 class LogServer(http.server.BaseHTTPRequestHandler):
     def do_GET(self):
         asked_at.append(time.monotonic())
+        if is_busy:
+            head = b"HTTP/1.1 503 Busy\r\nRetry-After: 86400\r\nContent-Length: 100\r\n\r\n"
+            self.wfile.write(head + b"slow")
+            return
         query = urllib.parse.parse_qs(urllib.parse.urlsplit(self.path).query)
         start, limit = int(query["start"][0]), int(query["limit"][0])
         body = json.dumps({"entries": log[start : start + limit]}).encode()
@@ -81,21 +87,21 @@ def start_copy(port):
     return subprocess.Popen([os.environ["PROGRAM"]], env={**os.environ, **settings})
 
 
-def get(path):
+def get(path, port=PORT):
     request = urllib.request.Request(
-        f"http://127.0.0.1:{PORT}{path}", headers={"Authorization": f"Bearer {TOKEN}"}
+        f"http://127.0.0.1:{port}{path}", headers={"Authorization": f"Bearer {TOKEN}"}
     )
     with urllib.request.urlopen(request, timeout=60) as reply:
         return reply.read().decode("utf-8-sig")
 
 
-def wait_for(is_reached):
+def wait_for(is_reached, port=PORT):
     deadline, status = time.monotonic() + 120 + ENTRIES / 200, None
     while time.monotonic() < deadline:
         try:
-            status = json.loads(get("/status"))
+            status = json.loads(get("/status", port))
             if is_reached(status):
-                return
+                return status
         except urllib.error.URLError as error:
             if not isinstance(error.reason, ConnectionRefusedError):
                 raise
@@ -111,7 +117,8 @@ try:
     copies[1].kill()
     copies[1].wait()
     copies[1] = start_copy(PORT + 1)
-    wait_for(lambda status: status["next_position"] >= len(log))
+    status = wait_for(lambda status: status["caught_up"])
+    assert (status["next_position"], status["changed_position"]) == (len(log), None), status
 
     last = len(log) - 1
     original = log[last]
@@ -120,6 +127,8 @@ try:
     assert json.loads(get("/status"))["next_position"] == last + 1
     log[last] = original
     wait_for(lambda status: status["next_position"] == len(log) and not status["last_error"])
+    mended = wait_for(lambda status: status["caught_up"], PORT + 1)
+    assert mended["changed_position"] == last and mended["changed_at"], mended
 
     rows = list(csv.DictReader(io.StringIO(get("/findings.csv"))))
     found = [(row["kind"], int(row["position"]), int(row["earlier_position"])) for row in rows]
@@ -128,6 +137,21 @@ try:
         later, earlier = log[int(row["position"])], log[int(row["earlier_position"])]
         named = [row[column].lstrip("'") for column in ("package", "digest", "earlier_digest")]
         assert named == [later["package"], later["digest"], earlier["digest"]], row
+
+    log.pop()
+    wait_for(lambda status: status["changed_position"] == len(log))
+    is_busy = True
+    paused = wait_for(lambda status: "pause" in status["last_error"])
+    assert f"has changed at position {len(log)}" in paused["last_error"], paused
+    assert paused["changed_at"] > mended["changed_at"] and not paused["caught_up"], paused
+    asked = len(asked_at)
+    copies[0].kill()
+    copies[0].wait()
+    copies[0] = start_copy(PORT)
+    for port in (PORT, PORT + 1):
+        assert wait_for(lambda _: True, port) == paused
+    time.sleep(3)
+    assert len(asked_at) == asked, "the log was asked during its pause"
 
     gap = min(after - before for before, after in zip(asked_at, asked_at[1:]))
     assert gap >= 60 / REQUESTS_PER_MINUTE, f"two requests were {gap} s apart"
