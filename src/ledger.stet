@@ -76,7 +76,7 @@ pub fn examine_batch(edit tx: Tx, batch: Batch) -> Bool {
   }
 
   move_cursor(edit tx, from: batch.start, to: end)
-  mark_change_mended(edit tx)
+  mark_change_mended(edit tx)  // A batch only comes from a log that has the last entry.
   true
 }
 
