@@ -57,19 +57,46 @@ with Peers = FakeLog {}
 
 const token_setting: Text = "AUDITOR_TOKEN={auditor_token}"
 
-fn with_server(settings: [Str] = [], autostart: Bool = true, scene: fn()) {
-  with_only([token_setting[..]] + settings, autostart, scene)
+fn log_setting() -> Text { "LOG_URL={peer_address("log")}" }
+
+// Runs `scene` beside a server that has the fake log, the auditors' token and `settings`. The
+// database starts with `migrations` and then `inserts`, and the server runs any later migrations.
+fn with_server(
+  settings: [Str] = [],
+  autostart: Bool = true,
+  migrations: [db.Step] = database.Migrations.steps,
+  inserts: [Sql] = [],
+  scene: fn(),
+) {
+  log_url = log_setting()
+  with_only([log_url[..], token_setting[..]] + settings, autostart, migrations, inserts, scene)
 }
 
-// This sets no token, unless `settings` has one.
-fn with_only(settings: [Str], autostart: Bool = true, scene: fn()) {
-  log_url = "LOG_URL={peer_address("log")}"
-  test_db.run(main, database.Migrations.steps, autostart, settings: [log_url[..]] + settings, scene)
+// This sets no log and no token, unless `settings` has them.
+fn with_only(
+  settings: [Str],
+  autostart: Bool = true,
+  migrations: [db.Step] = database.Migrations.steps,
+  inserts: [Sql] = [],
+  scene: fn(),
+) {
+  test_db.run(main, migrations, autostart, settings: settings, inserts: inserts, scene)
 }
 
-fn auditor() -> TestClient {
-  as_user("auditor").with_header("authorization", "Bearer {auditor_token}")
+// Returns an older build's migrations, which end just before the one that begins with `statement`.
+fn migrations_before(statement: Str) -> List<db.Step> {
+  steps = database.Migrations.steps
+  at = steps.find_where(
+    step => (step.statement().text_if_constant() else "").starts_with(statement)
+  )
+  copy steps[..at else panic("a migration begins with that")]
 }
+
+fn holder_of(token: Str, name: Str = "stranger") -> TestClient {
+  as_user(name).with_header("authorization", "Bearer {token}")
+}
+
+fn auditor() -> TestClient { holder_of(auditor_token, "auditor") }
 
 test "a new audit starts at position 0" {
   with_server(() => { expect auditor().get("/status").int_at("next_position") == 0 })
@@ -77,7 +104,7 @@ test "a new audit starts at position 0" {
 
 test "only the auditors' token opens the reports" {
   with_server(() => {
-    stranger = as_user("stranger").with_header("authorization", "Bearer a guess at the token")
+    stranger = holder_of("a guess at the token")
     for path in ["/status", "/findings.csv", "/decisions.csv"] {
       expect auditor().get(path).status() == 200
       expect anonymous().get(path).status() == 401
@@ -94,7 +121,7 @@ test "a token that's nearly right is refused" {
       "{auditor_token}x",
       auditor_token.upper_ascii(),
     ] {
-      stranger = as_user("stranger").with_header("authorization", "Bearer {guess}")
+      stranger = holder_of(guess)
       for path in ["/status", "/findings.csv", "/decisions.csv"] {
         expect stranger.get(path).status() == 401
       }
@@ -105,7 +132,7 @@ test "a token that's nearly right is refused" {
 test "the server won't start without a token of 16 bytes" {
   token: Text? = each(none, "", "a".repeat(15))
   setting = token.map(short => "AUDITOR_TOKEN={short}") else "PLAIN=1"
-  with_only([setting], autostart: false, () => {
+  with_only([log_setting(), setting], autostart: false, () => {
     run = scenarios.run_command("")
     expect run.exit_code == 2 and run.stderr.contains("AUDITOR_TOKEN")
     expect run.stderr.contains(
@@ -117,9 +144,8 @@ test "the server won't start without a token of 16 bytes" {
 
 test "a token of just 16 bytes will do" {
   token = "a".repeat(16)
-  with_only(["AUDITOR_TOKEN={token}"], () => {
-    holder = as_user("auditor").with_header("authorization", "Bearer {token}")
-    expect holder.get("/status").status() == 200
+  with_only([log_setting(), "AUDITOR_TOKEN={token}"], () => {
+    expect holder_of(token).get("/status").status() == 200
   })
 }
 
@@ -127,7 +153,7 @@ test "the token goes into no reply, log line, table or request to the log" {
   with_server(() => {
     since = scenarios.checkpoint()
     Peers.entries = ["pad 1 first-digest", "pad 1 second-digest"]
-    expect catches_up(2m)
+    expect reaches_log_end(2m)
     for path in ["/status", "/findings.csv", "/decisions.csv", "/healthz", "/nowhere"] {
       for client in [auditor(), anonymous()] { expect not client.get(path).contains(auditor_token) }
     }
@@ -141,10 +167,10 @@ test "without the token, nobody can tell whether anything was flagged" {
   two_worlds.run(
     scene => with_server(scene),
     worlds => {
-      stranger = as_user("stranger").with_header("authorization", "Bearer a guess at the token")
+      stranger = holder_of("a guess at the token")
       _ = worlds.secretly(owner: auditor(), outsiders: [stranger, anonymous()], () => {
         Peers.entries = story
-        expect catches_up(2m)
+        expect reaches_log_end(2m)
         auditor().get("/findings.csv")
       })
     },
@@ -158,7 +184,8 @@ const story_findings: List<Text> = ["1 regression 0", "2 changed_digest 0", "5 c
 
 fn next_position() -> Int { auditor().get("/status").int_at("next_position") }
 
-fn catches_up(time: Duration) -> Bool {
+// Waits for the cursor to pass every entry. The status may not say `caught_up` until a poll later.
+fn reaches_log_end(time: Duration) -> Bool {
   becomes_true(time, () => next_position() == Peers.entries.size)
 }
 
@@ -174,7 +201,7 @@ test "the log is read to its end without waiting for the interval, even in short
   Peers.entries = story
   Peers.page_limit = 2
   with_server(() => {
-    expect catches_up(10s)
+    expect reaches_log_end(10s)
     expect saved_findings() == story_findings
   })
 }
@@ -184,7 +211,7 @@ test "once it has caught up, it polls at the interval" {
     wait(5s)
     Peers.entries = story
     expect consistently(10s, () => Peers.asked_at.size == 1)
-    expect catches_up(10s)
+    expect reaches_log_end(10s)
   })
 }
 
@@ -194,7 +221,7 @@ test "a restart resumes at the cursor, with what earlier entries established" {
     expect becomes_true(5s, () => next_position() == 2)
     kill()
     start([])
-    expect catches_up(30s)
+    expect reaches_log_end(30s)
     expect saved_findings() == story_findings and queued_jobs() == 1
   })
 }
@@ -208,7 +235,7 @@ test "the status says why polling is held up, until it recovers" {
     expect next_position() < Peers.entries.size
 
     set_peer("log", :ok)
-    expect catches_up(2m)
+    expect reaches_log_end(2m)
     expect auditor().get("/status").json_at("last_error") == "null"
     expect saved_findings() == story_findings
   })
@@ -221,7 +248,7 @@ test "polling outlasts an outage of a week" {
     wait(5s)
     wait(scenarios.day * 7, jumps: 5)
     Peers.breaks_after = 1000
-    expect catches_up(10m)
+    expect reaches_log_end(10m)
   })
 }
 
@@ -229,7 +256,7 @@ test "if large pages keep breaking off, it gets through in smaller ones" {
   Peers.entries = story
   Peers.breaks_after = 3
   with_server(["BATCH_SIZE=10"], () => {
-    expect catches_up(30s)
+    expect reaches_log_end(30s)
     expect saved_findings() == story_findings
   })
 }
@@ -278,9 +305,8 @@ test "the request limit holds through failures and restarts" {
       start([])
     }
 
-    times = copy Peers.asked_at
-    expect times.size >= 4
-    for i in 1..times.size { expect times[i] - times[i - 1] >= 10s }
+    expect Peers.asked_at.size >= 4
+    expect_requests_apart(10s)
   })
 }
 
@@ -309,7 +335,7 @@ test "the log's Retry-After is obeyed, even after a restart" {
     kill()
     start([])
     wait(pause - 1m, jumps: 10)
-    expect catches_up(10m)
+    expect reaches_log_end(10m)
     expect Peers.asked_at[1] - Peers.asked_at[0] >= pause
   })
 }
@@ -327,7 +353,7 @@ test "a Retry-After of more than a day holds polling up for just a day" {
     }
 
     wait(24h - 1m, jumps: 10)
-    expect catches_up(2m)
+    expect reaches_log_end(2m)
     expect 24h <= Peers.asked_at[1] - Peers.asked_at[0] <= 24h + 5s
   })
 }
@@ -366,9 +392,7 @@ fn with_clocks_apart(ahead: Duration, settings: [Str], scene: fn()) {
 
   options = "-c search_path=public,pg_catalog -c test.ahead={ahead.seconds()}s".percent_encode()
   database_url = "DATABASE_URL={test_db.url}&options={options}"
-  log_url = "LOG_URL={peer_address("log")}"
-  all_settings = [database_url[..], log_url[..], token_setting[..]] + settings
-  test_db.run(main, database.Migrations.steps, settings: all_settings, inserts: [clock], scene)
+  with_server([database_url[..]] + settings, inserts: [clock], scene)
 }
 
 test "the request limit holds through a restart if the database's clock is 10 seconds ahead" {
@@ -409,7 +433,7 @@ test "whatever fails, each position is examined once" {
       wait(5s)
     })
 
-    expect catches_up(10m)
+    expect reaches_log_end(10m)
     expect saved_findings() == story_findings and queued_jobs() == 1
   })
 }
@@ -423,7 +447,7 @@ fn last_error() -> Text? {
 fn polled_at() -> Text { auditor().get("/status").text_at("polled_at") }
 
 fn reports_change_at(position: Int) -> Bool {
-  last_error() is some(text) and text.contains("the log has changed at position {position}")
+  error_has("the log has changed at position {position}")
 }
 
 test "a log that's cut short and grows again stops the audit, until it has the entry again" {
@@ -449,7 +473,7 @@ test "a log that's cut short and grows again stops the audit, until it has the e
     Peers.entries[2] =
       `"digest": "C", "mirror":"b","version":"3.0","package":"pad","kind":"publish"`
     Peers.entries.push("pad 2.0 Y")
-    expect catches_up(5m)
+    expect reaches_log_end(5m)
     expect last_error() is none and saved_findings() == ["4 changed_digest 1"]
 
     Peers.entries[4] = "pad 2.0.0 Y"
@@ -480,7 +504,7 @@ test "the audit goes on from its last entry exactly when the log still has it" {
   Peers.entries = ["z 1 x", groups[was][0]]
   Peers.page_limit = each(1, 1000)
   with_server(["POLL_INTERVAL=1s", "LOG_REQUESTS_PER_MINUTE=600"], () => {
-    expect catches_up(10s)
+    expect reaches_log_end(10s)
     var findings = saved_findings()
     Peers.entries = ["z 1 x", groups[now][groups[now].size - 1], "z 1 y"]
     wait(5s)
@@ -555,7 +579,7 @@ test "a log that can only send one entry at a time is audited to its end" {
   Peers.entries = story
   Peers.breaks_after = 1
   with_server(["BATCH_SIZE={each(1, 4)}"], () => {
-    expect catches_up(1m)
+    expect reaches_log_end(1m)
     expect saved_findings() == story_findings
   })
 }
@@ -566,7 +590,7 @@ test "reading the last entry again costs few requests, and a large batch no high
   Peers.entries = List.filled(batch_size * 10, "?")
   Peers.breaks_after = max(batch_size, 20)
   with_server(["BATCH_SIZE={batch_size}"], () => {
-    expect catches_up(30s)
+    expect reaches_log_end(30s)
     expect Peers.asked_at.size == if batch_size < 20 { 10 } else { 11 }
   })
 }
@@ -583,7 +607,7 @@ test "the request limit holds wherever a poll of three requests is stopped" {
     if each(true, false) { kill() } else { scenarios.send_sigterm() }
     start([])
     expect becomes_true(1m + gap * 6, () => next_position() >= 2)
-    for i in 1..Peers.asked_at.size { expect Peers.asked_at[i] - Peers.asked_at[i - 1] >= gap }
+    expect_requests_apart(gap)
   })
 }
 
@@ -606,23 +630,18 @@ test "the request limit holds if a poll goes on without the database, and is the
     start([])
     asked = Peers.asked_at.size
     expect becomes_true(4m, () => Peers.asked_at.size > asked)
-    for i in 1..Peers.asked_at.size { expect Peers.asked_at[i] - Peers.asked_at[i - 1] >= gap }
+    expect_requests_apart(gap)
   })
-}
-
-// The database is as an older build left it, before there was a table for the last entry.
-fn with_old_database(settings: [Str], inserts: [Sql], scene: fn()) {
-  log_url = "LOG_URL={peer_address("log")}"
-  all_settings = [log_url[..], token_setting[..]] + settings
-  test_db.run(main, database.Migrations.steps[..9], settings: all_settings, inserts: inserts, scene)
 }
 
 test "an older database carries on, and is protected once it has examined one more entry" {
   Peers.entries = honest_log
-  with_old_database(["POLL_INTERVAL=2s"], ["update log_cursor set next_position = 3"], () => {
+  older = migrations_before("create table last_entry")
+  examined: Sql = "update log_cursor set next_position = 3"
+  with_server(["POLL_INTERVAL=2s"], migrations: older, inserts: [examined], () => {
     expect consistently(5s, () => last_error() is none and next_position() == 3)
     Peers.entries.push("a 4 x")
-    expect catches_up(5s)
+    expect reaches_log_end(5s)
     Peers.entries[3] = "a 4 y"
     expect becomes_true(10s, () => reports_change_at(3))
   })
@@ -651,7 +670,7 @@ test "a later failure or pause doesn't hide that the log has changed" {
   set_time_limit(120s)
   Peers.entries = ["pad 1.0.0 A", "pad 2.0.0 C"]
   with_server(["POLL_INTERVAL=1s"], () => {
-    expect catches_up(5s)
+    expect reaches_log_end(5s)
     Peers.entries.truncate(1)
     expect becomes_true(5s, () => last_error() == some("the log has changed at position 1"))
 
@@ -672,12 +691,12 @@ test "a later stall is shown beside a change to the log" {
   set_time_limit(120s)
   Peers.entries = ["pad 1.0.0 A"]
   with_server(["POLL_INTERVAL=1s"], () => {
-    expect catches_up(5s)
+    expect reaches_log_end(5s)
     Peers.entries = []
     expect becomes_true(5s, () => reports_change_at(0))
     while_locked("lock table log_cursor", 3m, () => {
       wait(2m + 50s)
-      expect is_stalled() and reports_change_at(0)
+      expect error_has("stalled") and reports_change_at(0)
     })
   })
 }
@@ -770,7 +789,7 @@ test "whatever fails, a change that the status has shown is still there once it'
     })
 
     Peers.entries = honest_log + ["a 4 x"]
-    expect catches_up(10m) and last_error() is none
+    expect reaches_log_end(10m) and last_error() is none
     if seen.end is :status(200) and seen.contains("the log has changed") {
       expect latest_change() is some((2, _))
     }
@@ -812,20 +831,18 @@ fn while_locked(statement: Sql, time: Duration, scene: fn()) {
   )
 }
 
-fn is_stalled() -> Bool { last_error() is some(text) and text.contains("stalled") }
-
 test "a lock on the cursor shows as stalled, until it's released" {
   set_time_limit(120s)
   Peers.entries = ["pad 1.0 A"]
   with_server(["POLL_INTERVAL=1s"], () => {
-    expect catches_up(5s)
+    expect reaches_log_end(5s)
     while_locked("select next_position from log_cursor for update", 3m + 5s, () => {
       Peers.entries.push("pad 1.0 B")
       wait(3m)
-      expect is_stalled() and next_position() == 1
+      expect error_has("stalled") and next_position() == 1
     })
 
-    expect catches_up(1m)
+    expect reaches_log_end(1m)
     expect last_error() is none and saved_findings() == ["1 changed_digest 0"]
   })
 }
@@ -869,7 +886,7 @@ test "whatever blocks a poll, the status promptly says so from 2 minutes after i
       expect prompt_status().contains("stalled") and next_position() == 1
     })
 
-    expect catches_up(1m)
+    expect reaches_log_end(1m)
     expect last_error() is none and saved_findings() == ["1 changed_digest 0"]
   })
 }
@@ -923,7 +940,7 @@ test "a job that an older build queued runs on time, and shows only its own reas
     wait(9m + 50s)
     expect caught_up_at() is none
     expect consistently(12s, () => (last_error() else "") == reason and next_position() == 0)
-    expect catches_up(10s) and last_error() is none and queued_jobs() == 1
+    expect reaches_log_end(10s) and last_error() is none and queued_jobs() == 1
   })
 }
 
@@ -934,7 +951,7 @@ test "a job that an older build queued can stall" {
     start([])
     while_locked("select next_position from log_cursor for update", 3m + 10s, () => {
       wait(3m + 5s)
-      expect is_stalled()
+      expect error_has("stalled")
     })
   })
 }
@@ -945,9 +962,7 @@ test "a change that an older build was showing outlasts the upgrade, and no othe
   failure = if has_changed { copy words } else { "the log's page is malformed: {words}" }
   Peers.entries = honest_log
   Peers.scripted[0] = FakeResponse { status: 500 }
-  log_url = "LOG_URL={peer_address("log")}"
-  steps = database.Migrations.steps[..17]
-  test_db.run(main, steps, autostart: false, settings: [log_url, token_setting], () => {
+  with_server(autostart: false, migrations: migrations_before("create table log_change"), () => {
     queue_as_older_build(0s, "")
     with db.Pool = db.new_pool(), db.Db = test_db.of_scene() {
       _ = db.execute("update st_call set tries = 1, last_error = {failure}")
@@ -956,7 +971,7 @@ test "a change that an older build was showing outlasts the upgrade, and no othe
     start([])
     expect becomes_true(5s, () => Peers.asked_at.size == 1)
     expect becomes_true(1s, () => error_has("500")) and reports_change_at(2) == has_changed
-    expect catches_up(10s) and last_error() is none
+    expect reaches_log_end(10s) and last_error() is none
     expect latest_change().map(change => change.0) == if has_changed { some(2) } else { none }
   })
 }
@@ -965,7 +980,7 @@ test "another error is shown in place of a stall" {
   Peers.breaks_after = 0
   with_server(() => {
     wait(3m)
-    expect last_error() is some(text) and text.contains("malformed") and not is_stalled()
+    expect error_has("malformed") and not error_has("stalled")
   })
 }
 
@@ -991,7 +1006,7 @@ test "with no findings, the sheet has only its header" {
 test "a row names the package, both positions, both versions and both digests" {
   Peers.entries = ["pad 1.10 sha256:a1", "pad 1.9 sha256:b2", "pad 1.10.0 sha256:c3", "?"]
   with_server(() => {
-    expect catches_up(10s)
+    expect reaches_log_end(10s)
     expect downloaded_rows().map(row => row.join("|")) == [
       "regression|pad|1|'1.9|sha256:b2|0|'1.10|sha256:a1|||open|||",
       "changed_digest|pad|2|'1.10.0|sha256:c3|0|'1.10|sha256:a1|||open|||",
@@ -1003,7 +1018,7 @@ test "a row names the package, both positions, both versions and both digests" {
 test "a backport is a regression whose row names the version that it follows" {
   Peers.entries = ["pad 1.10 a", "pad 2 b", "pad 1.10.1 c"]
   with_server(() => {
-    expect catches_up(10s)
+    expect reaches_log_end(10s)
     expect downloaded_rows().map(row => row.join("|"))
       == ["regression|pad|2|'1.10.1|c|1|2|b||'1.10|open|||"]
   })
@@ -1012,7 +1027,7 @@ test "a backport is a regression whose row names the version that it follows" {
 test "what a maintainer wrote can't run as a formula, or break out of its cell" {
   Peers.entries = ["=cmd() 1 é,\"\nx", "=cmd() 1 @sum(1)"]
   with_server(() => {
-    expect catches_up(10s)
+    expect reaches_log_end(10s)
     expect downloaded_rows().map(row => row.join("|"))
       == ["changed_digest|'=cmd()|1|1|'@sum(1)|0|1|é,\"\nx|||open|||"]
   })
@@ -1021,7 +1036,7 @@ test "what a maintainer wrote can't run as a formula, or break out of its cell" 
 test "a name or a digest that looks like a number stays as it was written" {
   Peers.entries = ["007 1 00123", "007 1 1e5"]
   with_server(() => {
-    expect catches_up(10s)
+    expect reaches_log_end(10s)
     expect downloaded_rows().map(row => row.join("|"))
       == ["changed_digest|'007|1|1|'1e5|0|1|'00123|||open|||"]
   })
@@ -1030,7 +1045,7 @@ test "a name or a digest that looks like a number stays as it was written" {
 test "a name that isn't valid text is reported, and the audit gets past it" {
   Peers.entries = ["a 1 x", "{not_text} 1 x", "a 1 y"]
   with_server(() => {
-    expect catches_up(10s)
+    expect reaches_log_end(10s)
     expect saved_findings() == ["1 unreadable", "2 changed_digest 0"]
     expect downloaded_rows()[0][8].contains("\"package\":\"\u{fffd}\u{fffd}\"")
   })
@@ -1039,7 +1054,7 @@ test "a name that isn't valid text is reported, and the audit gets past it" {
 test "a sheet that takes several queries has each finding once, in order" {
   Peers.entries = List.filled(1001, "?")
   with_server(() => {
-    expect catches_up(10s)
+    expect reaches_log_end(10s)
     expect downloaded_rows().map(row => row[2]) == List.filled_by(1001, position => "{position}")
   })
 }
@@ -1048,7 +1063,7 @@ test "whatever fails, a download that seems whole has every finding" {
   set_time_limit(5m)
   Peers.entries = story
   with_server(() => {
-    expect catches_up(10s)
+    expect reaches_log_end(10s)
     reply = simulate(() => auditor().get("/findings.csv"))
     if reply.end is :status(200) { expect reply.body.lines().size == 1 + story_findings.size }
   })
@@ -1062,12 +1077,8 @@ const reviewers: Text = "REVIEWERS=ann:{ann_token},bob:{bob_token}"
 
 fn with_reviewers(scene: fn()) { with_server([reviewers, "POLL_INTERVAL=2s"], scene) }
 
-fn holder_of(token: Str) -> TestClient {
-  as_user("reviewer").with_header("authorization", "Bearer {token}")
-}
-
-fn ann() -> TestClient { holder_of(ann_token) }
-fn bob() -> TestClient { holder_of(bob_token) }
+fn ann() -> TestClient { holder_of(ann_token, "ann") }
+fn bob() -> TestClient { holder_of(bob_token, "bob") }
 
 test "a reviewer reads what an auditor does, but only with the exact token" {
   with_reviewers(() => {
@@ -1139,7 +1150,7 @@ fn expect_token_is_refused() {
 test "the server won't start if the auditors' token has a stray newline or space" {
   (token, pairs) =
     each(("{hex_token}\n", ""), (" {hex_token}", ""), ("{hex_token} ", "ann:{hex_token}"))
-  with_only(["AUDITOR_TOKEN={token}", "REVIEWERS={pairs}"], autostart: false, () => {
+  with_only([log_setting(), "AUDITOR_TOKEN={token}", "REVIEWERS={pairs}"], autostart: false, () => {
     expect_token_is_refused()
     start(["AUDITOR_TOKEN={hex_token}", "REVIEWERS="])
     wait(1s)
@@ -1166,16 +1177,20 @@ test "whatever the auditors' token is, it only reads, or else the server won't s
   extra = all[each(0..all.size)]
   at = each(0, 16, 32)
   token = "{hex_token[..at]}{extra}{hex_token[at..]}"
-  with_only(["AUDITOR_TOKEN={token}", "REVIEWERS=ann:{hex_token}"], autostart: false, () => {
-    if controls.has(extra) or (extra == " " and at != 16) { return expect_token_is_refused() }
-    start([])
-    wait(1s)
-    holder = holder_of(token)
-    expect holder.get("/status").status() == 200
-    expect decide(holder, [0], "open", "benign").status() == 403
-    expect holder.post("/poll", "").status() == 403
-    expect holder_of(hex_token).post("/poll", "").status() == 202
-  })
+  with_only(
+    [log_setting(), "AUDITOR_TOKEN={token}", "REVIEWERS=ann:{hex_token}"],
+    autostart: false,
+    () => {
+      if controls.has(extra) or (extra == " " and at != 16) { return expect_token_is_refused() }
+      start([])
+      wait(1s)
+      holder = holder_of(token)
+      expect holder.get("/status").status() == 200
+      expect decide(holder, [0], "open", "benign").status() == 403
+      expect holder.post("/poll", "").status() == 403
+      expect holder_of(hex_token).post("/poll", "").status() == 202
+    },
+  )
 }
 
 // ## Decisions
@@ -1215,7 +1230,7 @@ fn saved_decisions() -> List<Text> {
 fn with_story_findings(scene: fn()) {
   Peers.entries = story
   with_reviewers(() => {
-    expect catches_up(10s)
+    expect reaches_log_end(10s)
     scene()
   })
 }
@@ -1397,7 +1412,7 @@ test "both sheets guard a reviewer's name and note, and otherwise keep them as w
 
   (note, cell) = notes[each(0..notes.size)]
   with_server(["REVIEWERS=@zoë:{ann_token}"], () => {
-    expect catches_up(10s)
+    expect reaches_log_end(10s)
     expect decide(ann(), [0], "open", "benign", note).status() == 200
     expect downloaded_rows() is [row] and row[11] == "'@zoë" and row[13] == cell
     expect downloaded_decisions() is [listed] and listed[3] == "'@zoë" and listed[5] == cell
@@ -1409,7 +1424,7 @@ test "a download that takes several queries shows the moment at which it began" 
   Peers.entries = List.filled(1001, "?")
   path = each("/findings.csv", "/decisions.csv")
   with_reviewers(() => {
-    expect catches_up(10s)
+    expect reaches_log_end(10s)
 
     // The first query of the decisions ends between two of position 499.
     expect decide(ann(), List.filled_by(1000, at => at), "open", "benign").int_at("decided") == 1000
@@ -1498,7 +1513,7 @@ test "with any filters, the sheet has exactly the full sheet's rows that match, 
   }
 
   with_reviewers(() => {
-    expect catches_up(10s)
+    expect reaches_log_end(10s)
     expect decide(ann(), [2, 3, 6, 9, 11], "open", "benign").status() == 200
     expect decide(ann(), [4, 12, 13], "open", "confirmed").status() == 200
     expect decide(bob(), [3, 9], "benign", "open").status() == 200
@@ -1515,7 +1530,7 @@ test "a filter finds rows beyond any number of queries that match nothing" {
   Peers.entries = List.filled(1001, "?")
   Peers.entries.append(["a 1 x", "a 1 y"])
   with_server(() => {
-    expect catches_up(10s)
+    expect reaches_log_end(10s)
     expect filtered_positions("package=a") == "1002"
     expect filtered_positions("start=1000") == "1000 1002"
     expect filtered_positions("start={Int.max_value()}") == ""
@@ -1537,7 +1552,7 @@ test "a package is found by just its own name, and not by its guarded cell" {
   ]
   for name in names { Peers.entries.append(["{name} 1 x", "{name} 1 y"]) }
   with_server(() => {
-    expect catches_up(10s)
+    expect reaches_log_end(10s)
     for at, name in names {
       expect filtered_positions("package={name.percent_encode()}") == "{at * 2 + 1}"
     }
@@ -1602,7 +1617,7 @@ test "reviewers set backports aside, and go on deciding as the log grows" {
   ]
 
   with_reviewers(() => {
-    expect catches_up(10s)
+    expect reaches_log_end(10s)
     expect cells(downloaded_rows(), [2, 0, 10, 9]) == [
       "2 regression open '1.9.0",
       "3 regression open",
@@ -1651,7 +1666,7 @@ test "reviewers set backports aside, and go on deciding as the log grows" {
       == ["2 ann 1.x is maintained", "4 ann 1.x is maintained", "4 bob '=check this", "6 ann seen"]
 
     Peers.entries.append(["pad 1.9.2", "pad 1.9.1.1 J", "pad 2.0.0 Y"])
-    expect catches_up(1m)
+    expect reaches_log_end(1m)
     expect cells(filtered_rows("start=10"), [2, 0, 10, 5, 9])
       == ["11 regression open 6 '1.9.1", "12 changed_digest open 6"]
     expect cells(downloaded_rows(), [2, 9])[2] == "4 '1.9.2"
@@ -1681,22 +1696,16 @@ test "a finding from before there were decisions is open, and isn't a backport" 
     insert into finding values (2, 'regression', 'pad', '1.9.2', 'C', 1, '2.0.0', 'B', null)
     """
 
-  log_url = "LOG_URL={peer_address("log")}"
-  test_db.run(
-    main,
-    database.Migrations.steps[..10],
-    settings: [log_url, token_setting],
-    inserts: [examined],
-    () => {
-      expect catches_up(10s)
-      expect cells(downloaded_rows(), [2, 10, 9]) == ["2 open", "3 open '1.9.2"]
-      expect decide(auditor(), [2], "open", "benign").status() == 403
+  older = migrations_before("alter table finding add column backport_of")
+  with_server(migrations: older, inserts: [examined], () => {
+    expect reaches_log_end(10s)
+    expect cells(downloaded_rows(), [2, 10, 9]) == ["2 open", "3 open '1.9.2"]
+    expect decide(auditor(), [2], "open", "benign").status() == 403
 
-      kill()
-      start([reviewers])
-      expect decide(ann(), [2], "open", "benign").status() == 200
-    },
-  )
+    kill()
+    start([reviewers])
+    expect decide(ann(), [2], "open", "benign").status() == 200
+  })
 }
 
 // ## Decisions that race or fail
@@ -1723,7 +1732,7 @@ test "whatever fails, a request is saved whole or not at all, and is kept if it 
   set_time_limit(5m)
   Peers.entries = story
   with_server([reviewers], () => {
-    expect catches_up(10s)
+    expect reaches_log_end(10s)
     expect decide(ann(), [2, 5], "open", "benign").status() == 200
     earlier = saved_decisions()
     reply = simulate(() => decide(bob(), [5, 2], "benign", "confirmed"))
@@ -1750,7 +1759,7 @@ test "whatever fails, a download that seems whole has every decision" {
   Peers.entries = story
   path = each("/findings.csv?state=benign", "/decisions.csv")
   with_server([reviewers], () => {
-    expect catches_up(10s)
+    expect reaches_log_end(10s)
     expect decide(ann(), [2, 5], "open", "benign").status() == 200
     whole = auditor().get(path).body
     reply = simulate(() => auditor().get(path))
@@ -1802,7 +1811,7 @@ test "a reviewer's request has the log read to its end, and leaves the decisions
     expect next_position() == 1 and Peers.asked_at.size == 3
 
     ask_for_poll()
-    expect catches_up(10s)
+    expect reaches_log_end(10s)
     expect cells(downloaded_rows(), [2, 0, 10, 5]) == ["1 changed_digest open 0"]
 
     wait(10s)
@@ -1819,7 +1828,7 @@ test "a reviewer's request has the log read to its end, and leaves the decisions
     for patch in 0..=1198 { Peers.entries.push("ink 1.0.{patch} C") }
     Peers.entries.push("ink 1.0.7 D")
     ask_for_poll()
-    expect catches_up(1m) and next_position() == 1202
+    expect reaches_log_end(1m) and next_position() == 1202
     expect saved_findings() == ["1 changed_digest 0", "1201 changed_digest 9"]
 
     wait(10s)
@@ -1827,7 +1836,7 @@ test "a reviewer's request has the log read to its end, and leaves the decisions
     ask_for_poll()
     kill()
     start([])
-    expect catches_up(1m) and next_position() == 1203
+    expect reaches_log_end(1m) and next_position() == 1203
     expect saved_findings() == ["1 changed_digest 0", "1201 changed_digest 9", "1202 regression 1"]
     expect saved_decisions() == ["1 open confirmed ann"] and queued_jobs() == 1
   })
@@ -1851,7 +1860,7 @@ test "a request's body and idempotency key are ignored" {
     client = ann().with_header("idempotency-key", "0123456789abcdef")
     for body in ["\{}", "\{}", "?"] {
       Peers.entries.push("?")
-      expect client.post("/poll", body).status() == 202 and catches_up(2s)
+      expect client.post("/poll", body).status() == 202 and reaches_log_end(2s)
       wait(10s)
     }
   })
@@ -1906,7 +1915,7 @@ test "a request doesn't cut short the log's Retry-After" {
     ask_for_poll()
     expect why is not none and last_error() == why
     wait(pause - 10s, jumps: 10)
-    expect catches_up(1m)
+    expect reaches_log_end(1m)
     expect Peers.asked_at[4] - Peers.asked_at[3] >= pause
   })
 }
@@ -1937,11 +1946,11 @@ test "whatever blocks a poll, a request is answered, and it stalls 2 minutes aft
         wait(began + waited - Clock.monotonic())
         ask_for_poll()
         expect Clock.monotonic() - began < waited + 1s
-        expect if waited < 2m { last_error() is none } else { is_stalled() }
+        expect if waited < 2m { last_error() is none } else { error_has("stalled") }
       }
     })
 
-    expect catches_up(1m) and saved_findings() == ["1 changed_digest 0"]
+    expect reaches_log_end(1m) and saved_findings() == ["1 changed_digest 0"]
   })
 }
 
@@ -1960,7 +1969,7 @@ test "a request is served wherever it falls in a poll that's under way" {
       start([])
     }
 
-    expect catches_up(20s) and saved_findings() == ["1 changed_digest 0"]
+    expect reaches_log_end(20s) and saved_findings() == ["1 changed_digest 0"]
     expect_requests_apart(1s)
   })
 }
@@ -1994,8 +2003,8 @@ test "a request doesn't cut short the wait before a retry, which then serves it"
     Peers.entries.push("pad 1.0.0 B")
     wait(2s)
     ask_for_poll()
-    expect last_error() is some(text) and text.contains("malformed")
-    expect catches_up(1m) and Peers.asked_at[9] - Peers.asked_at[8] >= 32s
+    expect error_has("malformed")
+    expect reaches_log_end(1m) and Peers.asked_at[9] - Peers.asked_at[8] >= 32s
   })
 }
 
@@ -2010,7 +2019,7 @@ test "a request is served if a poll's old answer is saved after the database com
     wait(each(5s, 1m))  // The second outlasts the lease.
     set_peer("sql", :ok)
     expect becomes_true(10s, () => ann().post("/poll", "").status() == 202)
-    expect catches_up(1m)
+    expect reaches_log_end(1m)
   })
 }
 
@@ -2026,7 +2035,7 @@ test "a request is served if it comes while an empty batch is being saved" {
       expect Clock.monotonic() - asked < 1s
     })
 
-    expect catches_up(10s) and last_error() is none
+    expect reaches_log_end(10s) and last_error() is none
     expect_requests_apart(1s)
   })
 }
@@ -2050,7 +2059,7 @@ test "a cut-off reply's Retry-After is obeyed, even after a restart and a reques
   Peers.scripted[earlier] = cut_off_error(status, 1h)
   with_server([reviewers, "POLL_INTERVAL=1h"], () => {
     wait(10s)
-    expect last_error() is some(text) and text.contains("pause")
+    expect error_has("pause")
     expect next_position() == min(earlier, 1) and caught_up_at() is none
     kill()
     start([])
@@ -2105,7 +2114,7 @@ test "whatever fails, a request that got 202 is served, and the same entries are
 
     // A reviewer who had no answer can safely ask again.
     ask_for_poll()
-    expect catches_up(10m)
+    expect reaches_log_end(10m)
     expect saved_findings() == story_findings and queued_jobs() == 1
     expect saved_decisions() == ["1 open confirmed ann"]
     expect_requests_apart(100ms)
@@ -2223,7 +2232,7 @@ test "the status is caught up from a poll that finds nothing new, until one find
     expect consistently(10s, () => caught_up_at() == some(0))
 
     Peers.entries = ["pad 1.0.0 A"]
-    expect catches_up(10s) and consistently(4s, () => caught_up_at() is none)
+    expect reaches_log_end(10s) and consistently(4s, () => caught_up_at() is none)
     expect next_caught_up_at(5s) == some(1)
     kill()
     start([])
