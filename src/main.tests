@@ -1,59 +1,29 @@
 // These tests run the real server beside an empty database, on a simulated network and clock.
-import csv
 import json
 import sql
 import tasks
 import server/db { Schema }
 import server/jobs_sql
 import server/scenarios {
-  FakeResponse, PeerRequest, Peers, TestClient, anonymous, as_user, becomes_true, consistently,
-  kill, peer_address, set_peer, start, wait,
+  FakeResponse, Peers, anonymous, becomes_true, consistently, kill, peer_address, set_peer, start,
+  wait,
 }
 import server/test_db
 import server/two_worlds
 import ./sample_log
-
-with scenarios
-
-const auditor_token: Str = "the auditors' token for tests"
-
-// Where an entry has this, the log sends the bytes FF FE.
-const not_text: Str = "<FF-FE>"
-
-// `page_limit` is the log's own limit on a page, and it cuts off any that has over `breaks_after`.
-// Its entries become `replacement` once it has answered `replaced_after` requests. `scripted` has
-// replies that it sends in place of a page, by how many requests came before.
-shared type FakeLog {
-  entries: List<Text> = [],
-  page_limit: Int = 1000,
-  breaks_after: Int = 1000,
-  delay_ms: Int = 0,
-  retry_after: Text? = none,
-  asked_at: List<Moment> = [],
-  replacement: List<Text> = [],
-  replaced_after: Int? = none,
-  scripted: Map<Int, FakeResponse> = Map(),
+import ./scenes/helpers/clients {
+  ann, ann_token, ask_for_poll, auditor, auditor_token, bob, bob_token, caught_up_at, cells, decide,
+  downloaded_decisions, downloaded_rows, error_has, filtered_positions, filtered_rows, holder_of,
+  is_refused, last_error, latest_change, move, next_caught_up_at, next_position, polled_at,
+  reaches_log_end, reports_change_at, reviewers,
 }
-
-FakeLog is Peers {
-  fn respond(edit self, request: PeerRequest) -> FakeResponse {
-    expect request.route == ["GET", "entries"]
-    if @replaced_after == some(@asked_at.size) { @entries = @replacement }
-    @asked_at.push(request.at)
-    if @scripted.get(@asked_at.size - 1) is some(reply) { return copy reply }
-    if @retry_after is some(seconds) {
-      return FakeResponse { status: 429, headers: [("retry-after", seconds)] }
-    }
-
-    first = request.query["start"].to_int() else panic("the start is a number")
-    limit = min(request.query["limit"].to_int() else panic("the limit is a number"), @page_limit)
-    page = sample_log.page(@entries, first, limit)
-    sent = if limit > @breaks_after { page.first_bytes(page.size - 2) } else { page }
-    FakeResponse { binary_body: sent.bytes.replace(not_text, [0xff, 0xfe]), delay_ms: @delay_ms }
-  }
+import ./scenes/helpers/fake_log {
+  FakeLog, answer_next, busy_for, expect_requests_apart, honest_log, not_text, story,
+  story_findings,
 }
+import ./scenes/helpers/tables { queued_jobs, saved_decisions, saved_findings, while_locked }
 
-with Peers = FakeLog {}
+with scenarios, Peers = FakeLog {}
 
 const token_setting: Text = "AUDITOR_TOKEN={auditor_token}"
 
@@ -91,12 +61,6 @@ fn migrations_before(statement: Str) -> List<db.Step> {
   )
   copy steps[..at else panic("a migration begins with that")]
 }
-
-fn holder_of(token: Str, name: Str = "stranger") -> TestClient {
-  as_user(name).with_header("authorization", "Bearer {token}")
-}
-
-fn auditor() -> TestClient { holder_of(auditor_token, "auditor") }
 
 test "a new audit starts at position 0" {
   with_server(() => { expect auditor().get("/status").int_at("next_position") == 0 })
@@ -178,24 +142,6 @@ test "without the token, nobody can tell whether anything was flagged" {
 }
 
 // ## Polling
-
-const story: List<Text> = ["a 1.10 x", "a 1.9 x", "a 1.10 y", "a 1.10", "a 1.10 z", "a 1.9 y"]
-const story_findings: List<Text> = ["1 regression 0", "2 changed_digest 0", "5 changed_digest 1"]
-
-fn next_position() -> Int { auditor().get("/status").int_at("next_position") }
-
-// Waits for the cursor to pass every entry. The status may not say `caught_up` until a poll later.
-fn reaches_log_end(time: Duration) -> Bool {
-  becomes_true(time, () => next_position() == Peers.entries.size)
-}
-
-fn saved_findings() -> List<Text> {
-  test_db.rows(
-    "select concat_ws(' ', position, kind, earlier_position) from finding order by position"
-  ).filter_map(row => row[0])
-}
-
-fn queued_jobs() -> Int { test_db.rows("select id from st_jobs").size }
 
 test "the log is read to its end without waiting for the interval, even in short pages" {
   Peers.entries = story
@@ -440,16 +386,6 @@ test "whatever fails, each position is examined once" {
 
 // ## A log that changes
 
-fn last_error() -> Text? {
-  json.decode<Text?>(auditor().get("/status").json_at("last_error"))
-}
-
-fn polled_at() -> Text { auditor().get("/status").text_at("polled_at") }
-
-fn reports_change_at(position: Int) -> Bool {
-  error_has("the log has changed at position {position}")
-}
-
 test "a log that's cut short and grows again stops the audit, until it has the entry again" {
   set_time_limit(120s)
   Peers.entries = ["pad 1.0 A", "pad 2.0 B", "pad 3.0 C"]
@@ -519,8 +455,7 @@ test "the audit goes on from its last entry exactly when the log still has it" {
   })
 }
 
-// Each entry of the forged log would be a finding if it were examined.
-const honest_log: List<Text> = ["a 1 x", "a 2 x", "a 3 x"]
+// Each of these would be a finding if it were examined.
 const forged_log: List<Text> = ["?", "?", "?", "?"]
 
 test "between whichever requests the log is replaced, nothing of the new one is examined" {
@@ -648,23 +583,6 @@ test "an older database carries on, and is protected once it has examined one mo
 }
 
 // ## The evidence of a change
-
-fn answer_next(reply: FakeResponse) { Peers.scripted[Peers.asked_at.size] = reply }
-
-fn busy_for(pause: Duration) -> FakeResponse {
-  FakeResponse { status: 503, headers: [("retry-after", "{pause.seconds()}")] }
-}
-
-fn error_has(words: Str) -> Bool { last_error() is some(text) and text.contains(words) }
-
-// Returns the status's `changed_position` and `changed_at`.
-fn latest_change() -> (Int, Moment)? {
-  status = auditor().get("/status")
-  position = json.decode<Int?>(status.json_at("changed_position"))
-  at = json.decode<Moment?>(status.json_at("changed_at"))
-  expect (position is none) == (at is none)
-  (try position, try at)
-}
 
 test "a later failure or pause doesn't hide that the log has changed" {
   set_time_limit(120s)
@@ -813,23 +731,6 @@ test "a change is kept even if the database is down when it's found, and it's th
 }
 
 // ## A database that's blocked
-
-// Runs `scene` while another connection holds the lock that `statement` takes, for `time`.
-fn while_locked(statement: Sql, time: Duration, scene: fn()) {
-  tasks.all(
-    () => with db.Pool = db.new_pool(), db.Db = test_db.of_scene() {
-      db.bulk_transaction(tx => {
-        tx.execute(db.unchecked(statement))
-        _ = tx.one<Int>("select 1")  // A write is only sent with the next read.
-        _ = tasks.sleep(time)
-      })
-    },
-    () => {
-      wait(100ms)
-      scene()
-    },
-  )
-}
 
 test "a lock on the cursor shows as stalled, until it's released" {
   set_time_limit(120s)
@@ -986,19 +887,6 @@ test "another error is shown in place of a stall" {
 
 // ## The spreadsheet
 
-const header: Str = "kind,package,position,version,digest,earlier_position,earlier_version,earlier_digest,detail,backport_of,state,reviewer,decided_at,note"
-
-fn downloaded_rows() -> List<List<Text>> {
-  rows_of(auditor().get("/findings.csv"), "findings.csv", header)
-}
-
-fn rows_of(reply: scenarios.Reply, file_name: Str, columns: Str) -> List<List<Text>> {
-  expect reply.status() == 200 and reply.header("content-type") == "text/csv; charset=utf-8"
-  expect reply.header("content-disposition").contains(file_name)
-  expect reply.body.starts_with("\u{feff}{columns}\r\n")
-  copy csv.rows(reply.body, ',')[1..]
-}
-
 test "with no findings, the sheet has only its header" {
   with_server(() => { expect downloaded_rows().is_empty() })
 }
@@ -1071,14 +959,7 @@ test "whatever fails, a download that seems whole has every finding" {
 
 // ## Reviewers
 
-const ann_token: Str = "the-token-of-ann"
-const bob_token: Str = "bob's:longer token"
-const reviewers: Text = "REVIEWERS=ann:{ann_token},bob:{bob_token}"
-
 fn with_reviewers(scene: fn()) { with_server([reviewers, "POLL_INTERVAL=2s"], scene) }
-
-fn ann() -> TestClient { holder_of(ann_token, "ann") }
-fn bob() -> TestClient { holder_of(bob_token, "bob") }
 
 test "a reviewer reads what an auditor does, but only with the exact token" {
   with_reviewers(() => {
@@ -1194,37 +1075,6 @@ test "whatever the auditors' token is, it only reads, or else the server won't s
 }
 
 // ## Decisions
-
-fn move(positions: [Int], from: Str, to: Str, note: Str = "seen") -> Text {
-  json.object()
-    .put("positions", copy positions)
-    .text("from", from)
-    .text("to", to)
-    .text("note", note)
-    .finish()
-}
-
-fn decide(
-  client: TestClient,
-  positions: [Int],
-  from: Str,
-  to: Str,
-  note: Str = "seen",
-) -> scenarios.Reply {
-  client.post("/decisions", move(positions, from, to, note))
-}
-
-fn is_refused(reply: scenarios.Reply, status: Int, position: Int) -> Bool {
-  reply.status() == status and "{reply.text_at("error")} ".contains("position {position} ")
-}
-
-fn saved_decisions() -> List<Text> {
-  test_db.rows("""
-    select concat_ws(' ', position, from_state, to_state, reviewer) from decision
-    order by position, number
-    """)
-    .filter_map(row => row[0])
-}
 
 // The findings are at 1, 2 and 5.
 fn with_story_findings(scene: fn()) {
@@ -1367,14 +1217,6 @@ test "the database refuses a decision that's out of turn, and to change or remov
 
 // ## Decisions in the sheets
 
-fn downloaded_decisions() -> List<List<Text>> {
-  rows_of(
-    auditor().get("/decisions.csv"),
-    "decisions.csv",
-    "position,from,to,reviewer,decided_at,note",
-  )
-}
-
 test "one sheet has each finding's latest decision, and the other has them all" {
   with_story_findings(() => {
     expect downloaded_decisions().is_empty()
@@ -1469,12 +1311,6 @@ test "a reviewer's token goes into no reply, log line, table or request to the l
 }
 
 // ## Filters
-
-fn filtered_rows(query: Str) -> List<List<Text>> {
-  rows_of(auditor().get("/findings.csv?{query}"), "findings.csv", header)
-}
-
-fn filtered_positions(query: Str) -> Text { filtered_rows(query).map(row => row[2]).join(" ") }
 
 // This goes only by what the full sheet shows.
 fn shows(row: [Text], parameter: Str) -> Bool {
@@ -1596,11 +1432,6 @@ test "an unknown or repeated parameter, or an empty or bad value, is refused" {
 }
 
 // ## Working through the findings, from start to end
-
-// Returns the cells in `columns` of each row.
-fn cells(rows: [List<Text>], columns: [Int]) -> List<Text> {
-  rows.map(row => columns.map(column => row[column]).join(" ").trim())
-}
 
 test "reviewers set backports aside, and go on deciding as the log grows" {
   Peers.entries = [
@@ -1787,15 +1618,6 @@ fn with_hourly_polls(settings: [Str] = [], scene: fn()) {
     expect next_position() == 1
     scene()
   })
-}
-
-fn ask_for_poll(client: TestClient = ann()) {
-  reply = client.post("/poll", "")
-  expect reply.status() == 202 and reply.body == `{"requested":true}`
-}
-
-fn expect_requests_apart(gap: Duration) {
-  for i in 1..Peers.asked_at.size { expect Peers.asked_at[i] - Peers.asked_at[i - 1] >= gap }
 }
 
 test "a reviewer's request has the log read to its end, and leaves the decisions alone" {
@@ -2143,25 +1965,6 @@ test "reviewers who ask at the same time all get 202, and leave one job" {
 }
 
 // ## Catching up
-
-// Returns `next_position` if the status says `caught_up`.
-fn caught_up_at() -> Int? {
-  status = auditor().get("/status")
-  if status.json_at("caught_up") == "false" { return none }
-  expect status.json_at("caught_up") == "true" and status.json_at("last_error") == "null"
-  status.int_at("next_position")
-}
-
-// Reads the status until it says `caught_up`, and returns that reply's `next_position`.
-fn next_caught_up_at(time: Duration) -> Int? {
-  var position: Int? = none
-  _ = becomes_true(time, () => {
-    position = caught_up_at()
-    position is not none
-  })
-
-  position
-}
 
 test "a sheet that's fetched once the status is caught up has a swap at the end of a backlog" {
   set_time_limit(120s)
