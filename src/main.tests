@@ -9,10 +9,9 @@ import server/scenarios {
   wait,
 }
 import server/test_db
-import server/two_worlds
 import ./sample_log
 import ./scenes/helpers/clients {
-  ann, ann_token, ask_for_poll, auditor, auditor_token, bob, bob_token, caught_up_at, cells, decide,
+  ann, ann_token, ask_for_poll, auditor, auditor_token, bob, caught_up_at, cells, decide,
   downloaded_decisions, downloaded_rows, error_has, filtered_positions, filtered_rows, holder_of,
   is_refused, last_error, latest_change, move, next_caught_up_at, next_position, polled_at,
   reaches_log_end, reports_change_at, reviewers,
@@ -27,11 +26,11 @@ with scenarios, Peers = FakeLog {}
 
 const token_setting: Text = "AUDITOR_TOKEN={auditor_token}"
 
-fn log_setting() -> Text { "LOG_URL={peer_address("log")}" }
+pub fn log_setting() -> Text { "LOG_URL={peer_address("log")}" }
 
 // Runs `scene` beside a server that has the fake log, the auditors' token and `settings`. The
 // database starts with `migrations` and then `inserts`, and the server runs any later migrations.
-fn with_server(
+pub fn with_server(
   settings: [Str] = [],
   autostart: Bool = true,
   migrations: [db.Step] = database.Migrations.steps,
@@ -43,7 +42,7 @@ fn with_server(
 }
 
 // This sets no log and no token, unless `settings` has them.
-fn with_only(
+pub fn with_only(
   settings: [Str],
   autostart: Bool = true,
   migrations: [db.Step] = database.Migrations.steps,
@@ -51,6 +50,43 @@ fn with_only(
   scene: fn(),
 ) {
   test_db.run(main, migrations, autostart, settings: settings, inserts: inserts, scene)
+}
+
+pub fn with_reviewers(scene: fn()) { with_server([reviewers, "POLL_INTERVAL=2s"], scene) }
+
+// The findings are at 1, 2 and 5.
+pub fn with_story_findings(scene: fn()) {
+  Peers.entries = story
+  with_reviewers(() => {
+    expect reaches_log_end(10s)
+    scene()
+  })
+}
+
+// The service has caught up, and its next poll is an hour away.
+pub fn with_hourly_polls(settings: [Str] = [], scene: fn()) {
+  Peers.entries = ["pad 1.0.0 A"]
+  with_server([reviewers[..], "POLL_INTERVAL=1h"] + settings, () => {
+    expect becomes_true(5m, () => Peers.asked_at.size == 3)
+    wait(10s)
+    expect next_position() == 1
+    scene()
+  })
+}
+
+// Statements find these functions before Postgres's own, so the database's clock is `ahead` of the
+// server's.
+pub fn with_clocks_apart(ahead: Duration, settings: [Str], scene: fn()) {
+  clock: Sql = """
+    create function public.now() returns timestamptz language sql stable
+      as 'select pg_catalog.now() + current_setting(''test.ahead'')::interval';
+    create function public.clock_timestamp() returns timestamptz language sql
+      as 'select pg_catalog.clock_timestamp() + current_setting(''test.ahead'')::interval'
+    """
+
+  options = "-c search_path=public,pg_catalog -c test.ahead={ahead.seconds()}s".percent_encode()
+  database_url = "DATABASE_URL={test_db.url}&options={options}"
+  with_server([database_url[..]] + settings, inserts: [clock], scene)
 }
 
 // Returns an older build's migrations, which end just before the one that begins with `statement`.
@@ -64,81 +100,6 @@ fn migrations_before(statement: Str) -> List<db.Step> {
 
 test "a new audit starts at position 0" {
   with_server(() => { expect auditor().get("/status").int_at("next_position") == 0 })
-}
-
-test "only the auditors' token opens the reports" {
-  with_server(() => {
-    stranger = holder_of("a guess at the token")
-    for path in ["/status", "/findings.csv", "/decisions.csv"] {
-      expect auditor().get(path).status() == 200
-      expect anonymous().get(path).status() == 401
-      expect stranger.get(path).status() == 401
-    }
-  })
-}
-
-test "a token that's nearly right is refused" {
-  with_server(() => {
-    for guess in [
-      "",
-      auditor_token.first_bytes(16),
-      "{auditor_token}x",
-      auditor_token.upper_ascii(),
-    ] {
-      stranger = holder_of(guess)
-      for path in ["/status", "/findings.csv", "/decisions.csv"] {
-        expect stranger.get(path).status() == 401
-      }
-    }
-  })
-}
-
-test "the server won't start without a token of 16 bytes" {
-  token: Text? = each(none, "", "a".repeat(15))
-  setting = token.map(short => "AUDITOR_TOKEN={short}") else "PLAIN=1"
-  with_only([log_setting(), setting], autostart: false, () => {
-    run = scenarios.run_command("")
-    expect run.exit_code == 2 and run.stderr.contains("AUDITOR_TOKEN")
-    expect run.stderr.contains(
-      if (token else "").is_empty() { "isn't set" } else { "under 16 bytes" }
-    )
-    expect Peers.asked_at.is_empty()
-  })
-}
-
-test "a token of just 16 bytes will do" {
-  token = "a".repeat(16)
-  with_only([log_setting(), "AUDITOR_TOKEN={token}"], () => {
-    expect holder_of(token).get("/status").status() == 200
-  })
-}
-
-test "the token goes into no reply, log line, table or request to the log" {
-  with_server(() => {
-    since = scenarios.checkpoint()
-    Peers.entries = ["pad 1 first-digest", "pad 1 second-digest"]
-    expect reaches_log_end(2m)
-    for path in ["/status", "/findings.csv", "/decisions.csv", "/healthz", "/nowhere"] {
-      for client in [auditor(), anonymous()] { expect not client.get(path).contains(auditor_token) }
-    }
-
-    expect since.places_reached(auditor_token).is_empty()
-    expect since.places_reached("second-digest") == [:peer("sql")]
-  })
-}
-
-test "without the token, nobody can tell whether anything was flagged" {
-  two_worlds.run(
-    scene => with_server(scene),
-    worlds => {
-      stranger = holder_of("a guess at the token")
-      _ = worlds.secretly(owner: auditor(), outsiders: [stranger, anonymous()], () => {
-        Peers.entries = story
-        expect reaches_log_end(2m)
-        auditor().get("/findings.csv")
-      })
-    },
-  )
 }
 
 // ## Polling
@@ -324,21 +285,6 @@ test "retries wait twice as long each time, up to 5 minutes" {
       expect least <= Peers.asked_at[i + 1] - Peers.asked_at[i] <= least + 2s
     }
   })
-}
-
-// Statements find these functions before Postgres's own, so the database's clock is `ahead` of the
-// server's.
-fn with_clocks_apart(ahead: Duration, settings: [Str], scene: fn()) {
-  clock: Sql = """
-    create function public.now() returns timestamptz language sql stable
-      as 'select pg_catalog.now() + current_setting(''test.ahead'')::interval';
-    create function public.clock_timestamp() returns timestamptz language sql
-      as 'select pg_catalog.clock_timestamp() + current_setting(''test.ahead'')::interval'
-    """
-
-  options = "-c search_path=public,pg_catalog -c test.ahead={ahead.seconds()}s".percent_encode()
-  database_url = "DATABASE_URL={test_db.url}&options={options}"
-  with_server([database_url[..]] + settings, inserts: [clock], scene)
 }
 
 test "the request limit holds through a restart if the database's clock is 10 seconds ahead" {
@@ -957,145 +903,7 @@ test "whatever fails, a download that seems whole has every finding" {
   })
 }
 
-// ## Reviewers
-
-fn with_reviewers(scene: fn()) { with_server([reviewers, "POLL_INTERVAL=2s"], scene) }
-
-test "a reviewer reads what an auditor does, but only with the exact token" {
-  with_reviewers(() => {
-    for path in ["/status", "/findings.csv", "/decisions.csv"] {
-      for client in [auditor(), ann(), bob()] { expect client.get(path).status() == 200 }
-      for guess in [
-        "ann",
-        "ann:{ann_token}",
-        "{ann_token}x",
-        ann_token.upper_ascii(),
-        "longer token",
-      ] {
-        expect holder_of(guess).get(path).status() == 401
-      }
-    }
-  })
-}
-
-test "the reviewers may be left out, and one may have two tokens" {
-  setting = each("PLAIN=1", "REVIEWERS=", "REVIEWERS=ann:{ann_token},ann:{bob_token}")
-  with_server([setting], () => {
-    expect auditor().get("/status").status() == 200
-    for client in [ann(), bob()] {
-      expect client.get("/status").status() == if setting.contains("ann") { 200 } else { 401 }
-    }
-  })
-}
-
-test "the server won't start with bad reviewers, and doesn't print their tokens" {
-  bad: List<(Text, Text)> = [
-    ("ann:short", "token 1 is under 16 bytes"),
-    ("bob:{bob_token},ann:{ann_token.first_bytes(15)}", "token 2 is under 16 bytes"),
-    ("{ann_token}:ann", "token 1 is under 16 bytes"),
-    ("ann:{ann_token},bob:{ann_token}", "token 2 is repeated"),
-    ("ann:{ann_token},ann:{ann_token}", "token 2 is repeated"),
-    ("ann:{ann_token},bob:{auditor_token}", "token 2 is the same as AUDITOR_TOKEN"),
-    ("{ann_token}", "pair 1 isn't"),
-    (":{ann_token}", "pair 1 isn't"),
-    ("\{ann:{ann_token}}", "pair 1 isn't"),
-    ("ann:", "pair 1 isn't"),
-    (" ", "pair 1 isn't"),
-    ("ann: {ann_token}", "pair 1 isn't"),
-    ("a\nn:{ann_token}", "pair 1 isn't"),
-    ("ann:{ann_token},", "pair 2 isn't"),
-    ("ann:{ann_token}, bob:{bob_token}", "pair 2 isn't"),
-    ("\{\"{ann_token}\":\"a name that is as long as a token\"}", "pair 1 isn't"),
-  ]
-
-  (pairs, reason) = bad[each(0..bad.size)]
-  with_server(["REVIEWERS={pairs}"], autostart: false, () => {
-    run = scenarios.run_command("")
-    expect run.exit_code == 2 and run.stderr.contains("REVIEWERS") and run.stderr.contains(reason)
-    for token in [ann_token.first_bytes(15), bob_token, auditor_token] {
-      expect not run.stderr.contains(token) and not run.stdout.contains(token)
-    }
-
-    expect Peers.asked_at.is_empty()
-  })
-}
-
-const hex_token: Str = "0123456789abcdef0123456789abcdef"
-
-fn expect_token_is_refused() {
-  run = scenarios.start_command("")
-  expect run.wait_for_exit(5s) == some(2) and run.stderr().contains("AUDITOR_TOKEN")
-  expect not "{run.stdout()}{run.stderr()}".contains(hex_token.first_bytes(16))
-}
-
-test "the server won't start if the auditors' token has a stray newline or space" {
-  (token, pairs) =
-    each(("{hex_token}\n", ""), (" {hex_token}", ""), ("{hex_token} ", "ann:{hex_token}"))
-  with_only([log_setting(), "AUDITOR_TOKEN={token}", "REVIEWERS={pairs}"], autostart: false, () => {
-    expect_token_is_refused()
-    start(["AUDITOR_TOKEN={hex_token}", "REVIEWERS="])
-    wait(1s)
-    expect holder_of(hex_token).get("/status").status() == 200
-  })
-}
-
-// Each token is ann's with one more character, so one that's dropped on the way would make it hers.
-test "whatever the auditors' token is, it only reads, or else the server won't start" {
-  set_time_limit(120s)
-  controls: List<Text> = [
-    "\t",
-    "\n",
-    "\r",
-    "\u{1}",
-    "\u{b}",
-    "\u{1f}",
-    "\u{7f}",
-    "\u{85}",
-    "\u{9f}",
-  ]
-  others: List<Text> = [" ", "\"", ",", ":", "=", "\{", "}", "%20", "é", "\u{a0}", "\u{3000}"]
-  all = controls + others
-  extra = all[each(0..all.size)]
-  at = each(0, 16, 32)
-  token = "{hex_token[..at]}{extra}{hex_token[at..]}"
-  with_only(
-    [log_setting(), "AUDITOR_TOKEN={token}", "REVIEWERS=ann:{hex_token}"],
-    autostart: false,
-    () => {
-      if controls.has(extra) or (extra == " " and at != 16) { return expect_token_is_refused() }
-      start([])
-      wait(1s)
-      holder = holder_of(token)
-      expect holder.get("/status").status() == 200
-      expect decide(holder, [0], "open", "benign").status() == 403
-      expect holder.post("/poll", "").status() == 403
-      expect holder_of(hex_token).post("/poll", "").status() == 202
-    },
-  )
-}
-
 // ## Decisions
-
-// The findings are at 1, 2 and 5.
-fn with_story_findings(scene: fn()) {
-  Peers.entries = story
-  with_reviewers(() => {
-    expect reaches_log_end(10s)
-    scene()
-  })
-}
-
-test "only a reviewer decides, whatever the body is" {
-  with_story_findings(() => {
-    for body in [move([1], "open", "benign"), "?", " ".repeat(100_000)] {
-      expect anonymous().post("/decisions", body).status() == 401
-      expect holder_of("a guess at ann's token").post("/decisions", body).status() == 401
-      expect auditor().post("/decisions", body).status() == 403
-    }
-
-    expect saved_decisions().is_empty()
-  })
-}
 
 test "a finding moves between any two states, but only from the one that it's in" {
   with_story_findings(() => {
@@ -1287,26 +1095,6 @@ test "a download that takes several queries shows the moment at which it began" 
     )
 
     expect auditor().get(path).body != before
-  })
-}
-
-test "a reviewer's token goes into no reply, log line, table or request to the log" {
-  with_story_findings(() => {
-    since = scenarios.checkpoint()
-    kill()
-    start([])
-    for _ in 0..2 {
-      expect not decide(ann(), [1], "open", "benign", "a marked note").contains(ann_token)
-    }
-
-    for path in ["/status", "/findings.csv", "/decisions.csv", "/healthz", "/nowhere"] {
-      for client in [ann(), auditor(), anonymous()] {
-        expect not client.get(path).contains(ann_token)
-      }
-    }
-
-    expect since.places_reached(ann_token).is_empty()
-    expect since.places_reached("a marked note") == [:peer("sql")]
   })
 }
 
@@ -1608,17 +1396,6 @@ test "a lock on the cursor doesn't hold up a decision" {
 }
 
 // ## Asking for a poll
-
-// The service has caught up, and its next poll is an hour away.
-fn with_hourly_polls(settings: [Str] = [], scene: fn()) {
-  Peers.entries = ["pad 1.0.0 A"]
-  with_server([reviewers[..], "POLL_INTERVAL=1h"] + settings, () => {
-    expect becomes_true(5m, () => Peers.asked_at.size == 3)
-    wait(10s)
-    expect next_position() == 1
-    scene()
-  })
-}
 
 test "a reviewer's request has the log read to its end, and leaves the decisions alone" {
   set_time_limit(120s)

@@ -57,4 +57,7 @@ pub fn expect_requests_apart(gap: Duration) {
 pub const honest_log: List<Text> = ["a 1 x", "a 2 x", "a 3 x"]
 
 pub const story: List<Text> = ["a 1.10 x", "a 1.9 x", "a 1.10 y", "a 1.10", "a 1.10 z", "a 1.9 y"]
-pub const story_findings: List<Text> = ["1 regression 0", "2 changed_digest 0", "5 changed_digest 1"]
+
+pub const story_findings: List<Text> = [
+  "1 regression 0", "2 changed_digest 0", "5 changed_digest 1",
+]
