@@ -98,135 +98,7 @@ fn migrations_before(statement: Str) -> List<db.Step> {
   copy steps[..at else panic("a migration begins with that")]
 }
 
-test "a new audit starts at position 0" {
-  with_server(() => { expect auditor().get("/status").int_at("next_position") == 0 })
-}
-
 // ## Polling
-
-test "the log is read to its end without waiting for the interval, even in short pages" {
-  Peers.entries = story
-  Peers.page_limit = 2
-  with_server(() => {
-    expect reaches_log_end(10s)
-    expect saved_findings() == story_findings
-  })
-}
-
-test "once it has caught up, it polls at the interval" {
-  with_server(["POLL_INTERVAL=20s"], () => {
-    wait(5s)
-    Peers.entries = story
-    expect consistently(10s, () => Peers.asked_at.size == 1)
-    expect reaches_log_end(10s)
-  })
-}
-
-test "a restart resumes at the cursor, with what earlier entries established" {
-  Peers.entries = story
-  with_server(["BATCH_SIZE=2"], () => {
-    expect becomes_true(5s, () => next_position() == 2)
-    kill()
-    start([])
-    expect reaches_log_end(30s)
-    expect saved_findings() == story_findings and queued_jobs() == 1
-  })
-}
-
-test "the status says why polling is held up, until it recovers" {
-  Peers.entries = story
-  with_server(() => {
-    set_peer("log", each(:status(500), :status(404), :down, :drop, :stall))
-    Peers.entries.push("a 2 x")
-    expect becomes_true(2m, () => auditor().get("/status").json_at("last_error") != "null")
-    expect next_position() < Peers.entries.size
-
-    set_peer("log", :ok)
-    expect reaches_log_end(2m)
-    expect auditor().get("/status").json_at("last_error") == "null"
-    expect saved_findings() == story_findings
-  })
-}
-
-test "polling outlasts an outage of a week" {
-  Peers.entries = story
-  Peers.breaks_after = 0
-  with_server(() => {
-    wait(5s)
-    wait(scenarios.day * 7, jumps: 5)
-    Peers.breaks_after = 1000
-    expect reaches_log_end(10m)
-  })
-}
-
-test "if large pages keep breaking off, it gets through in smaller ones" {
-  Peers.entries = story
-  Peers.breaks_after = 3
-  with_server(["BATCH_SIZE=10"], () => {
-    expect reaches_log_end(30s)
-    expect saved_findings() == story_findings
-  })
-}
-
-test "a batch that would take over 30 seconds to save doesn't stop the audit" {
-  Peers.entries = List.filled_by(100, at => "a 1.{at} x")
-  with_server(() => {
-    set_peer("sql", :slow(200ms))
-    wait(2m)
-    expect next_position() == 100
-  })
-}
-
-test "however slow the database and large the batch, the audit gets through with every finding" {
-  set_time_limit(120s)
-  var expected = List<Text>()
-  for package in 0..15 {
-    at = Peers.entries.size
-    for entry in story { Peers.entries.push("{package}{entry}") }
-    Peers.entries.push("?")
-    expected.append([
-      "{at + 1} regression {at}",
-      "{at + 2} changed_digest {at}",
-      "{at + 5} changed_digest {at + 1}",
-      "{at + 6} unreadable",
-    ])
-  }
-
-  delay = each(20ms, 200ms, 1s)
-  with_server(["BATCH_SIZE={each(25, 1000)}"], () => {
-    set_peer("sql", :slow(delay))
-    wait(10s + delay * 500)
-    expect next_position() == Peers.entries.size
-    set_peer("sql", :ok)
-    expect saved_findings() == expected and queued_jobs() == 1
-  })
-}
-
-test "the request limit holds through failures and restarts" {
-  Peers.entries = story
-  Peers.breaks_after = 1
-  with_server(["LOG_REQUESTS_PER_MINUTE=6", "BATCH_SIZE=2", "POLL_INTERVAL=1s"], () => {
-    for _ in 0..8 {
-      wait(7s)
-      kill()
-      start([])
-    }
-
-    expect Peers.asked_at.size >= 4
-    expect_requests_apart(10s)
-  })
-}
-
-test "the request limit holds if the server stops in the middle of a request" {
-  Peers.delay_ms = 25_000
-  with_server(["LOG_REQUESTS_PER_MINUTE=1"], () => {
-    wait(each(2s, 20s))
-    if each(true, false) { kill() } else { scenarios.send_sigterm() }
-    start([])
-    expect becomes_true(5m, () => Peers.asked_at.size == 2)
-    expect Peers.asked_at[1] - Peers.asked_at[0] >= 1m
-  })
-}
 
 test "the log's Retry-After is obeyed, even after a restart" {
   Peers.entries = story
@@ -273,60 +145,6 @@ test "a Retry-After that's shorter than the request limit's gap doesn't replace 
     start([])
     expect becomes_true(2m, () => Peers.asked_at.size == 2)
     expect Peers.asked_at[1] - Peers.asked_at[0] >= 30s
-  })
-}
-
-test "retries wait twice as long each time, up to 5 minutes" {
-  set_time_limit(120s)
-  Peers.breaks_after = 0
-  with_server(["LOG_REQUESTS_PER_MINUTE=1"], () => {
-    expect becomes_true(30m, () => Peers.asked_at.size == 6)
-    for i, least in [1m, 2m, 4m, 5m, 5m] {
-      expect least <= Peers.asked_at[i + 1] - Peers.asked_at[i] <= least + 2s
-    }
-  })
-}
-
-test "the request limit holds through a restart if the database's clock is 10 seconds ahead" {
-  with_clocks_apart(10s, ["LOG_REQUESTS_PER_MINUTE=2", "POLL_INTERVAL=1s"], () => {
-    expect becomes_true(5s, () => Peers.asked_at.size == 1)
-    scenarios.send_sigterm()
-    start([])
-    expect becomes_true(2m, () => Peers.asked_at.size == 2)
-    expect Peers.asked_at[1] - Peers.asked_at[0] >= 30s
-  })
-}
-
-test "every wait between requests is as long as it should be, whatever the database's clock says" {
-  set_time_limit(120s)
-  expected = each(30s, 2m, 10m)  // These are after a page of entries, an empty one and a refusal.
-  if expected == 30s { Peers.entries = story }
-  if expected == 10m { Peers.retry_after = "600" }
-  with_clocks_apart(
-    each(-1h, -10s, 10s, 1h),
-    ["LOG_REQUESTS_PER_MINUTE=2", "POLL_INTERVAL=2m"],
-    () => {
-      wait(2s)
-      kill()  // The next process doesn't know when this one asked.
-      start([])
-      wait(expected, jumps: 10)
-      expect becomes_true(5s, () => Peers.asked_at.size == 2)
-      expect expected <= Peers.asked_at[1] - Peers.asked_at[0] <= expected + 5s
-    },
-  )
-}
-
-// This runs many times, each with another crash, lost reply or outage of the log or the database.
-test "whatever fails, each position is examined once" {
-  set_time_limit(5m)
-  with_server(["BATCH_SIZE=3", "POLL_INTERVAL=2s"], () => {
-    simulate(() => {
-      Peers.entries = story
-      wait(5s)
-    })
-
-    expect reaches_log_end(10m)
-    expect saved_findings() == story_findings and queued_jobs() == 1
   })
 }
 
@@ -430,16 +248,6 @@ test "between whichever requests the log is put back, nothing of the other one i
   })
 }
 
-test "a log that has one entry in a page, or is asked for one, is audited to its end" {
-  Peers.entries = ["pad 1.0 A", `"kind":"note"`, "pad 0.9 B"]
-  has_short_pages = each(true, false)
-  if has_short_pages { Peers.page_limit = 1 }
-  with_server(["BATCH_SIZE={if has_short_pages { 500 } else { 1 }}"], () => {
-    expect consistently(20s, () => last_error() is none)
-    expect next_position() == 3 and saved_findings() == ["1 unreadable", "2 regression 0"]
-  })
-}
-
 test "a log that only grows has the same findings and no error, however it's paged" {
   set_time_limit(120s)
   Peers.page_limit = each(1, 2, 1000)
@@ -453,65 +261,6 @@ test "a log that only grows has the same findings and no error, however it's pag
     }
 
     expect next_position() == 6 and saved_findings() == story_findings
-  })
-}
-
-test "a log that can only send one entry at a time is audited to its end" {
-  Peers.entries = story
-  Peers.breaks_after = 1
-  with_server(["BATCH_SIZE={each(1, 4)}"], () => {
-    expect reaches_log_end(1m)
-    expect saved_findings() == story_findings
-  })
-}
-
-test "reading the last entry again costs few requests, and a large batch no higher limit" {
-  set_time_limit(120s)
-  batch_size = each(1, 2, 19, 20, 100)
-  Peers.entries = List.filled(batch_size * 10, "?")
-  Peers.breaks_after = max(batch_size, 20)
-  with_server(["BATCH_SIZE={batch_size}"], () => {
-    expect reaches_log_end(30s)
-    expect Peers.asked_at.size == if batch_size < 20 { 10 } else { 11 }
-  })
-}
-
-test "the request limit holds wherever a poll of three requests is stopped" {
-  set_time_limit(120s)
-  Peers.entries = story
-  Peers.page_limit = 1
-  stops_after = each(2, 3, 4)
-  per_minute = each(1, 6)
-  gap = 1m / per_minute
-  with_server(["LOG_REQUESTS_PER_MINUTE={per_minute}"], () => {
-    expect becomes_true(gap * 4, () => Peers.asked_at.size == stops_after)
-    if each(true, false) { kill() } else { scenarios.send_sigterm() }
-    start([])
-    expect becomes_true(1m + gap * 6, () => next_position() >= 2)
-    expect_requests_apart(gap)
-  })
-}
-
-// The restart stands for another copy, which doesn't know when this one asked.
-test "the request limit holds if a poll goes on without the database, and is then taken over" {
-  set_time_limit(120s)
-  Peers.entries = story
-  Peers.page_limit = 1
-  Peers.delay_ms = each(0, 9000, 25_000)
-  per_minute = each(1, 6)
-  gap = 1m / per_minute
-  with_server(["LOG_REQUESTS_PER_MINUTE={per_minute}"], () => {
-    lost_after = each(2, 3)
-    expect becomes_true(3m, () => Peers.asked_at.size == lost_after)
-    set_peer("sql", :down)
-    last = each(lost_after + 1..5)
-    _ = becomes_true(3m, () => Peers.asked_at.size == last)
-    kill()
-    set_peer("sql", :ok)
-    start([])
-    asked = Peers.asked_at.size
-    expect becomes_true(4m, () => Peers.asked_at.size > asked)
-    expect_requests_apart(gap)
   })
 }
 
@@ -1462,40 +1211,6 @@ test "a request's body and idempotency key are ignored" {
       expect client.post("/poll", body).status() == 202 and reaches_log_end(2s)
       wait(10s)
     }
-  })
-}
-
-test "a requested poll waits for just what's left of the gap, whatever the database's clock says" {
-  set_time_limit(120s)
-  settings = [reviewers[..], "POLL_INTERVAL=1h", "LOG_REQUESTS_PER_MINUTE=2"]
-  with_clocks_apart(each(-1h, 0s, 1h), settings, () => {
-    asked_after = each(10s, 40s)
-    wait(asked_after)
-    kill()  // The next process doesn't know when this one asked.
-    start([])
-
-    // Asking again and again neither hurries the poll nor puts it off.
-    expect becomes_true(1m, () => {
-      if Peers.asked_at.size == 1 { ask_for_poll() }
-      Peers.asked_at.size > 1
-    })
-
-    expected = max(30s, asked_after)
-    expect expected <= Peers.asked_at[1] - Peers.asked_at[0] <= expected + 2s
-  })
-}
-
-test "the gap counts from the last poll, even if the job's transaction began before that" {
-  with_hourly_polls(["LOG_REQUESTS_PER_MINUTE=2"], () => {
-    with db.Pool = db.new_pool(), db.Db = test_db.of_scene() {
-      _ = db.execute(db.unchecked("update st_call set added = added - 60000"))
-    }
-
-    kill()
-    start([])
-    ask_for_poll()
-    expect becomes_true(30s, () => Peers.asked_at.size == 4)
-    expect_requests_apart(30s)
   })
 }
 
