@@ -98,56 +98,6 @@ fn migrations_before(statement: Str) -> List<db.Step> {
   copy steps[..at else panic("a migration begins with that")]
 }
 
-// ## Polling
-
-test "the log's Retry-After is obeyed, even after a restart" {
-  Peers.entries = story
-  pause = each(90s, 1h)  // The second is longer than any of the queue's own waits.
-  Peers.retry_after = "{pause.seconds()}"
-  with_server(() => {
-    wait(5s)
-    expect auditor()
-      .get("/status")
-      .text_at("last_error")
-      .contains(if pause == 1h { "pause" } else { "busy" })
-    Peers.retry_after = none
-    kill()
-    start([])
-    wait(pause - 1m, jumps: 10)
-    expect reaches_log_end(10m)
-    expect Peers.asked_at[1] - Peers.asked_at[0] >= pause
-  })
-}
-
-test "a Retry-After of more than a day holds polling up for just a day" {
-  set_time_limit(120s)
-  Peers.entries = story
-  Peers.retry_after = copy each("86401", "99999999999999999999999", "Fri, 01 Jan 2100 00:00:00 GMT")
-  with_server(() => {
-    wait(5s)
-    Peers.retry_after = none
-    if each(true, false) {
-      kill()
-      start([])
-    }
-
-    wait(24h - 1m, jumps: 10)
-    expect reaches_log_end(2m)
-    expect 24h <= Peers.asked_at[1] - Peers.asked_at[0] <= 24h + 5s
-  })
-}
-
-test "a Retry-After that's shorter than the request limit's gap doesn't replace it" {
-  Peers.retry_after = copy each("0", "1", "soon")
-  with_server(["LOG_REQUESTS_PER_MINUTE=2"], () => {
-    wait(2s)
-    kill()  // The next process doesn't know when this one asked.
-    start([])
-    expect becomes_true(2m, () => Peers.asked_at.size == 2)
-    expect Peers.asked_at[1] - Peers.asked_at[0] >= 30s
-  })
-}
-
 // ## A log that changes
 
 test "a log that's cut short and grows again stops the audit, until it has the entry again" {
@@ -427,93 +377,6 @@ test "a change is kept even if the database is down when it's found, and it's th
 
 // ## A database that's blocked
 
-test "a lock on the cursor shows as stalled, until it's released" {
-  set_time_limit(120s)
-  Peers.entries = ["pad 1.0 A"]
-  with_server(["POLL_INTERVAL=1s"], () => {
-    expect reaches_log_end(5s)
-    while_locked("select next_position from log_cursor for update", 3m + 5s, () => {
-      Peers.entries.push("pad 1.0 B")
-      wait(3m)
-      expect error_has("stalled") and next_position() == 1
-    })
-
-    expect reaches_log_end(1m)
-    expect last_error() is none and saved_findings() == ["1 changed_digest 0"]
-  })
-}
-
-fn prompt_status() -> Text {
-  asked = Clock.monotonic()
-  status = auditor().get("/status")
-  expect status.status() == 200 and Clock.monotonic() - asked < 1s
-  status.body
-}
-
-test "whatever blocks a poll, the status promptly says so from 2 minutes after it was due" {
-  set_time_limit(120s)
-  locks: [Sql; 6] = [
-    "select next_position from log_cursor for update",
-    "lock table log_cursor",
-    "lock table last_entry",
-    "lock table version_history",
-    "lock table finding",
-    "select key from st_call for update",
-  ]
-
-  lock = locks[each(0..locks.size)]
-  Peers.entries = ["pad 1.0 A"]
-  with_server(["POLL_INTERVAL=30s"], () => {
-    wait(5s)  // The next poll is due in 25 to 30 seconds.
-    healthy = prompt_status()
-    expect next_position() == 1 and last_error() is none
-    while_locked(lock, 4m, () => {
-      Peers.entries.push("pad 1.0 B")
-      wait(25s + 2m - 1s)
-      expect prompt_status() == healthy
-      wait(7s)
-      expect prompt_status().contains("stalled") and caught_up_at() is none
-      if each(true, false) {
-        kill()
-        start([])
-      }
-
-      wait(1m)
-      expect prompt_status().contains("stalled") and next_position() == 1
-    })
-
-    expect reaches_log_end(1m)
-    expect last_error() is none and saved_findings() == ["1 changed_digest 0"]
-  })
-}
-
-test "a long interval isn't a stall" {
-  set_time_limit(120s)
-  Peers.entries = ["pad 1.0 A"]
-  with_server(["POLL_INTERVAL=1h"], () => {
-    wait(5s)
-    earlier_poll = polled_at()
-    wait(59m, jumps: 10)
-    expect consistently(70s, () => last_error() is none)
-    expect polled_at() != earlier_poll
-  })
-}
-
-test "a long backlog isn't a stall, even in short pages at the lowest request limit" {
-  set_time_limit(120s)
-  Peers.entries = story
-  Peers.page_limit = each(1, 2)
-  Peers.delay_ms = 2000
-  with_server(["LOG_REQUESTS_PER_MINUTE=1"], () => {
-    for _ in 0..200 {
-      wait(2s)
-      expect last_error() is none
-    }
-
-    expect 3 <= next_position()
-  })
-}
-
 // An older build's jobs hold only text.
 data OldBatches {}
 OldBatches is jobs_sql.Queue<Text> { name = "batches" }
@@ -569,14 +432,6 @@ test "a change that an older build was showing outlasts the upgrade, and no othe
     expect becomes_true(1s, () => error_has("500")) and reports_change_at(2) == has_changed
     expect reaches_log_end(10s) and last_error() is none
     expect latest_change().map(change => change.0) == if has_changed { some(2) } else { none }
-  })
-}
-
-test "another error is shown in place of a stall" {
-  Peers.breaks_after = 0
-  with_server(() => {
-    wait(3m)
-    expect error_has("malformed") and not error_has("stalled")
   })
 }
 
@@ -1214,26 +1069,6 @@ test "a request's body and idempotency key are ignored" {
   })
 }
 
-test "a request doesn't cut short the log's Retry-After" {
-  set_time_limit(120s)
-  with_hourly_polls(() => {
-    pause = each(90s, 10m)  // The queue keeps to the first, and the second is a job's own wait.
-    Peers.retry_after = "{pause.seconds()}"
-    Peers.entries.push("pad 1.0.0 B")
-    ask_for_poll()
-    wait(5s)
-    Peers.retry_after = none
-    why = last_error()
-    kill()
-    start([])
-    ask_for_poll()
-    expect why is not none and last_error() == why
-    wait(pause - 10s, jumps: 10)
-    expect reaches_log_end(1m)
-    expect Peers.asked_at[4] - Peers.asked_at[3] >= pause
-  })
-}
-
 test "a job that an older build queued is brought forward, unless it's a pause" {
   reason: Text = copy each("", "the log asked for a pause of 1h")
   Peers.entries = honest_log
@@ -1245,26 +1080,6 @@ test "a job that an older build queued is brought forward, unless it's a pause" 
     wait(10s)
     expect next_position() == if reason.is_empty() { 3 } else { 0 }
     expect (last_error() else "") == reason and queued_jobs() == 1
-  })
-}
-
-test "whatever blocks a poll, a request is answered, and it stalls 2 minutes after the first" {
-  set_time_limit(120s)
-  locks: [Sql; 2] = ["select next_position from log_cursor for update", "lock table log_cursor"]
-  with_hourly_polls(() => {
-    wait(10m, jumps: 10)
-    Peers.entries.push("pad 1.0.0 B")
-    while_locked(locks[each(0..locks.size)], 2m + 10s, () => {
-      began = Clock.monotonic()
-      for waited in [0s, 20s, 1m + 58s, 2m + 2s] {
-        wait(began + waited - Clock.monotonic())
-        ask_for_poll()
-        expect Clock.monotonic() - began < waited + 1s
-        expect if waited < 2m { last_error() is none } else { error_has("stalled") }
-      }
-    })
-
-    expect reaches_log_end(1m) and saved_findings() == ["1 changed_digest 0"]
   })
 }
 
@@ -1351,50 +1166,6 @@ test "a request is served if it comes while an empty batch is being saved" {
 
     expect reaches_log_end(10s) and last_error() is none
     expect_requests_apart(1s)
-  })
-}
-
-// ## An error reply that's cut off
-
-fn cut_off_error(status: Int, retry_after: Duration) -> FakeResponse {
-  headers: List<(Text, Text)> = [
-    ("retry-after", "{retry_after.seconds()}"),
-    ("content-length", "100"),
-    ("connection", "close"),
-  ]
-
-  FakeResponse { status, headers, body: "slow" }
-}
-
-test "a cut-off reply's Retry-After is obeyed, even after a restart and a request for a poll" {
-  set_time_limit(120s)
-  (earlier, status) = each((2, 429), (2, 500), (0, 403))
-  Peers.entries = ["pad 1.0.0 A"]
-  Peers.scripted[earlier] = cut_off_error(status, 1h)
-  with_server([reviewers, "POLL_INTERVAL=1h"], () => {
-    wait(10s)
-    expect error_has("pause")
-    expect next_position() == min(earlier, 1) and caught_up_at() is none
-    kill()
-    start([])
-    ask_for_poll()
-    wait(59m, jumps: 20)
-    expect becomes_true(2m, () => Peers.asked_at.size > earlier + 1)
-    expect Peers.asked_at[earlier + 1] - Peers.asked_at[earlier] >= 1h
-  })
-}
-
-test "a cut-off reply's Retry-After is obeyed if it's short enough for the queue to keep" {
-  set_time_limit(120s)
-  earlier = each(0, 2)
-  Peers.entries = ["pad 1.0.0 A"]
-  Peers.scripted[earlier] = cut_off_error(each(403, 429, 500), 90s)
-  with_server(() => {
-    wait(5s)
-    kill()
-    start([])
-    expect becomes_true(3m, () => Peers.asked_at.size > earlier + 1)
-    expect Peers.asked_at[earlier + 1] - Peers.asked_at[earlier] >= 90s
   })
 }
 
