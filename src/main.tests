@@ -1,9 +1,12 @@
-// These tests run the real server beside an empty database, on a simulated network and clock.
+// A scene runs the real server beside a database of its own, on a simulated network and clock. This
+// file starts the server for them all, and has those about starting it. The rest are in scenes/.
 import sql
 import server/db { Schema }
-import server/scenarios { Peers, becomes_true, peer_address, wait }
+import server/scenarios { Peers, anonymous, becomes_true, peer_address, set_peer, start, wait }
 import server/test_db
-import ./scenes/helpers/clients { auditor_token, next_position, reaches_log_end, reviewers }
+import ./scenes/helpers/clients {
+  auditor_token, error_has, next_position, reaches_log_end, reviewers,
+}
 import ./scenes/helpers/fake_log { FakeLog, story }
 
 with scenarios, Peers = FakeLog {}
@@ -35,6 +38,18 @@ pub fn with_only(
 ) {
   test_db.run(main, migrations, autostart, settings: settings, inserts: inserts, scene)
 }
+
+// Runs the server, which has to exit at once with an error that names `setting`, and has `reason`
+// but none of `secrets`.
+pub fn expect_refusal_of(setting: Str, reason: Str = "", secrets: [Str] = []) {
+  run = scenarios.start_command("")
+  expect run.wait_for_exit(5s) == some(2)
+  expect run.stderr().contains(setting) and run.stderr().contains(reason)
+  for secret in secrets { expect not "{run.stdout()}{run.stderr()}".contains(secret) }
+  expect Peers.asked_at.is_empty()
+}
+
+// ## Starting points that several files share
 
 pub fn with_reviewers(scene: fn()) { with_server([reviewers, "POLL_INTERVAL=2s"], scene) }
 
@@ -71,4 +86,32 @@ pub fn with_clocks_apart(ahead: Duration, settings: [Str], scene: fn()) {
   options = "-c search_path=public,pg_catalog -c test.ahead={ahead.seconds()}s".percent_encode()
   database_url = "DATABASE_URL={test_db.url}&options={options}"
   with_server([database_url[..]] + settings, inserts: [clock], scene)
+}
+
+// ## Starting up
+
+test "the server won't start without a log" {
+  with_only([token_setting], autostart: false, () => expect_refusal_of("LOG_URL"))
+}
+
+test "the server won't start with a bad setting for polling" {
+  setting = each(
+    "BATCH_SIZE=0",
+    "BATCH_SIZE=1001",
+    "LOG_REQUESTS_PER_MINUTE=0",
+    "LOG_REQUESTS_PER_MINUTE=60001",
+    "POLL_INTERVAL=soon",
+  )
+
+  with_server([setting], autostart: false, () => expect_refusal_of(setting.cut('=').0))
+}
+
+test "the server is healthy while the log fails" {
+  with_server(autostart: false, () => {
+    set_peer("log", :status(500))
+    start([])
+    wait(1s)
+    expect becomes_true(5s, () => error_has("500"))
+    expect anonymous().get("/healthz").status() == 200
+  })
 }

@@ -1,9 +1,12 @@
 // Which tokens the server starts with, what each one opens, and that none leaks.
 import server/scenarios { Peers, anonymous, kill, start, wait }
 import server/two_worlds
-import ../main { log_setting, with_only, with_reviewers, with_server, with_story_findings }
+import ../main {
+  expect_refusal_of, log_setting, with_only, with_reviewers, with_server, with_story_findings,
+}
 import ./helpers/clients {
-  ann, ann_token, auditor, auditor_token, bob, bob_token, decide, holder_of, move, reaches_log_end,
+  ann, ann_token, ask_for_poll, auditor, auditor_token, bob, bob_token, decide, holder_of, move,
+  reaches_log_end,
 }
 import ./helpers/fake_log { FakeLog, story }
 import ./helpers/tables { saved_decisions }
@@ -15,13 +18,9 @@ with scenarios, Peers = FakeLog {}
 test "the server won't start without a token of 16 bytes" {
   token: Text? = each(none, "", "a".repeat(15))
   setting = token.map(short => "AUDITOR_TOKEN={short}") else "PLAIN=1"
+  reason = if (token else "").is_empty() { "isn't set" } else { "under 16 bytes" }
   with_only([log_setting(), setting], autostart: false, () => {
-    run = scenarios.run_command("")
-    expect run.exit_code == 2 and run.stderr.contains("AUDITOR_TOKEN")
-    expect run.stderr.contains(
-      if (token else "").is_empty() { "isn't set" } else { "under 16 bytes" }
-    )
-    expect Peers.asked_at.is_empty()
+    expect_refusal_of("AUDITOR_TOKEN", reason)
   })
 }
 
@@ -35,9 +34,7 @@ test "a token of just 16 bytes will do" {
 const hex_token: Str = "0123456789abcdef0123456789abcdef"
 
 fn expect_token_is_refused() {
-  run = scenarios.start_command("")
-  expect run.wait_for_exit(5s) == some(2) and run.stderr().contains("AUDITOR_TOKEN")
-  expect not "{run.stdout()}{run.stderr()}".contains(hex_token.first_bytes(16))
+  expect_refusal_of("AUDITOR_TOKEN", secrets: [hex_token.first_bytes(16)])
 }
 
 test "the server won't start if the auditors' token has a stray newline or space" {
@@ -118,13 +115,29 @@ test "the server won't start with bad reviewers, and doesn't print their tokens"
 
   (pairs, reason) = bad[each(0..bad.size)]
   with_server(["REVIEWERS={pairs}"], autostart: false, () => {
-    run = scenarios.run_command("")
-    expect run.exit_code == 2 and run.stderr.contains("REVIEWERS") and run.stderr.contains(reason)
-    for token in [ann_token.first_bytes(15), bob_token, auditor_token] {
-      expect not run.stderr.contains(token) and not run.stdout.contains(token)
-    }
+    expect_refusal_of("REVIEWERS", reason, [ann_token.first_bytes(15), bob_token, auditor_token])
+  })
+}
 
-    expect Peers.asked_at.is_empty()
+test "the server won't start if a reviewer's name has a brace or is over 255 bytes" {
+  name: Text = copy each("a}n", "a\{n", "a".repeat(256))
+  with_server(["REVIEWERS={name}:{hex_token}"], autostart: false, () => {
+    expect_refusal_of("REVIEWERS", secrets: [hex_token])
+  })
+}
+
+test "a reviewer's name may have 255 bytes, and a token may have a brace" {
+  pairs: List<(Text, Text)> = [("a".repeat(255), hex_token), ("ann", "}{hex_token}")]
+  (name, token) = pairs[each(0..pairs.size)]
+  with_server(["REVIEWERS={name}:{token}"], () => ask_for_poll(holder_of(token)))
+}
+
+test "the reviewers may have a control character from beyond ASCII, but no request can" {
+  control = each("\u{80}", "\u{85}", "\u{9f}")
+  token = "{bob_token}{control}x"
+  with_server(["REVIEWERS=a{control}n:{ann_token},bob:{token}"], () => {
+    ask_for_poll(ann())
+    expect holder_of(token).get("/status").status() == 401
   })
 }
 

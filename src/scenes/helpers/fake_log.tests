@@ -10,7 +10,8 @@ pub const not_text: Str = "<FF-FE>"
 
 // `page_limit` is the log's own limit on a page, and it cuts off any that has over `breaks_after`.
 // Its entries become `replacement` once it has answered `replaced_after` requests. `scripted` has
-// replies that it sends in place of a page, by how many requests came before.
+// replies that it sends in place of a page, by how many requests came before. `asked_at` and
+// `asked_for` have the time and the query of each request.
 pub shared type FakeLog {
   pub entries: List<Text> = [],
   pub page_limit: Int = 1000,
@@ -18,6 +19,7 @@ pub shared type FakeLog {
   pub delay_ms: Int = 0,
   pub retry_after: Text? = none,
   pub asked_at: List<Moment> = [],
+  pub asked_for: List<Text> = [],
   pub replacement: List<Text> = [],
   pub replaced_after: Int? = none,
   pub scripted: Map<Int, FakeResponse> = Map(),
@@ -28,6 +30,7 @@ pub FakeLog is Peers {
     expect request.route == ["GET", "entries"]
     if @replaced_after == some(@asked_at.size) { @entries = @replacement }
     @asked_at.push(request.at)
+    @asked_for.push(request.query.map((name, value) => "{name}={value}").join("&"))
     if @scripted.get(@asked_at.size - 1) is some(reply) { return copy reply }
     if @retry_after is some(seconds) {
       return FakeResponse { status: 429, headers: [("retry-after", seconds)] }
