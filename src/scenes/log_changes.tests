@@ -4,8 +4,8 @@ import server/scenarios {
 }
 import ../main { with_server }
 import ./helpers/clients {
-  auditor, caught_up_at, error_has, last_error, latest_change, next_caught_up_at, next_position,
-  polled_at, reaches_log_end, reports_change_at,
+  auditor, caught_up_at, cells, downloaded_rows, error_has, last_error, latest_change,
+  next_caught_up_at, next_position, polled_at, reaches_log_end, reports_change_at,
 }
 import ./helpers/fake_log { FakeLog, answer_next, busy_for, honest_log, story, story_findings }
 import ./helpers/tables { saved_findings, while_locked }
@@ -125,6 +125,16 @@ test "a log that only grows has the same findings and no error, however it's pag
     }
 
     expect next_position() == 6 and saved_findings() == story_findings
+  })
+}
+
+test "a change before the last entry goes unnoticed, and what was first examined still counts" {
+  Peers.entries = ["pad 1.0.0 A", "ink 1.0.0 C"]
+  with_server(["POLL_INTERVAL=1s"], () => {
+    expect next_caught_up_at(5s) == some(2)
+    Peers.entries = ["pad 1.0.0 B", "ink 1.0.0 C", "pad 1.0.0 B"]
+    expect becomes_true(10s, () => caught_up_at() == some(3)) and latest_change() is none
+    expect cells(downloaded_rows(), [0, 2, 4, 5, 7]) == ["changed_digest 2 B 0 A"]
   })
 }
 

@@ -1,7 +1,10 @@
 // Reading the log to its end, a batch at a time, whatever gets in the way.
-import server/scenarios { Peers, becomes_true, consistently, kill, set_peer, start, wait }
+import server/scenarios {
+  FakeResponse, Peers, becomes_true, consistently, kill, set_peer, start, wait,
+}
 import ../main { with_server }
-import ./helpers/clients { auditor, last_error, next_position, reaches_log_end }
+import ../sample_log
+import ./helpers/clients { auditor, last_error, next_caught_up_at, next_position, reaches_log_end }
 import ./helpers/fake_log { FakeLog, story, story_findings }
 import ./helpers/tables { queued_jobs, saved_findings }
 
@@ -26,6 +29,16 @@ test "once it has caught up, it polls at the interval" {
     Peers.entries = story
     expect consistently(10s, () => Peers.asked_at.size == 1)
     expect reaches_log_end(10s)
+  })
+}
+
+test "a new interval applies once the poll that's already queued has run" {
+  with_server(["POLL_INTERVAL=40s"], () => {
+    expect next_caught_up_at(5s) == some(0)
+    start(["POLL_INTERVAL=5s"])
+    expect becomes_true(1m, () => Peers.asked_at.size == 3)
+    expect 40s <= Peers.asked_at[1] - Peers.asked_at[0] <= 42s
+    expect 5s <= Peers.asked_at[2] - Peers.asked_at[1] <= 7s
   })
 }
 
@@ -95,6 +108,20 @@ test "the status says why polling is held up, until it recovers" {
     expect reaches_log_end(2m)
     expect auditor().get("/status").json_at("last_error") == "null"
     expect saved_findings() == story_findings
+  })
+}
+
+test "a reply may take 28 seconds, but not 32" {
+  Peers.entries = ["pad 1.0.0 A"]
+  page = sample_log.page(Peers.entries, 0, 1)
+  Peers.scripted[0] = FakeResponse { body: page, delay_ms: 32_000 }
+  Peers.scripted[1] = FakeResponse { body: page, delay_ms: 28_000 }
+  with_server(["POLL_INTERVAL=1h"], () => {
+    expect becomes_true(35s, () => last_error() is not none)
+    expect 29s <= Clock.now() - Peers.asked_at[0] <= 31s and next_position() == 0
+
+    expect reaches_log_end(35s) and Clock.now() - Peers.asked_at[1] >= 28s
+    expect Peers.asked_for[..2] == ["start=0&limit=500", "start=0&limit=250"]
   })
 }
 

@@ -2,8 +2,8 @@
 import server/scenarios { FakeResponse, Peers, becomes_true, kill, start, wait }
 import ../main { with_hourly_polls, with_server }
 import ./helpers/clients {
-  ask_for_poll, auditor, caught_up_at, error_has, last_error, next_position, reaches_log_end,
-  reviewers,
+  ask_for_poll, auditor, caught_up_at, error_has, last_error, next_caught_up_at, next_position,
+  reaches_log_end, reviewers,
 }
 import ./helpers/fake_log { FakeLog, story }
 
@@ -74,6 +74,21 @@ test "a request doesn't cut short the log's Retry-After" {
     wait(pause - 10s, jumps: 10)
     expect reaches_log_end(1m)
     expect Peers.asked_at[4] - Peers.asked_at[3] >= pause
+  })
+}
+
+test "a redirect isn't followed, and its Retry-After is ignored" {
+  Peers.entries = ["pad 1.0.0 A"]
+  Peers.scripted[0] = FakeResponse {
+    status: 302,
+    headers: [("location", "/entries?start=77&limit=1"), ("retry-after", "3600")],
+  }
+
+  with_server(["POLL_INTERVAL=1h"], () => {
+    expect becomes_true(5s, () => error_has("302"))
+    expect next_caught_up_at(10s) == some(1)
+    expect Peers.asked_at[1] - Peers.asked_at[0] <= 5s and Peers.asked_for[1] == "start=0&limit=250"
+    expect not Peers.asked_for.any(query => query.contains("start=77"))
   })
 }
 

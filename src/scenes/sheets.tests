@@ -4,8 +4,8 @@ import tasks
 import server/scenarios { Peers, anonymous, set_peer, wait }
 import ../main { with_reviewers, with_server, with_story_findings }
 import ./helpers/clients {
-  ann, ann_token, auditor, bob, decide, downloaded_decisions, downloaded_rows, filtered_positions,
-  filtered_rows, reaches_log_end, reviewers,
+  ann, ann_token, auditor, bob, cells, decide, downloaded_decisions, downloaded_rows,
+  filtered_positions, filtered_rows, reaches_log_end, reviewers,
 }
 import ./helpers/fake_log { FakeLog, not_text, story, story_findings }
 import ./helpers/tables { saved_decisions, saved_findings }
@@ -54,6 +54,14 @@ test "a name or a digest that looks like a number stays as it was written" {
     expect reaches_log_end(10s)
     expect downloaded_rows().map(row => row.join("|"))
       == ["changed_digest|'007|1|1|'1e5|0|1|'00123|||open|||"]
+  })
+}
+
+test "a name that looks like a date isn't guarded" {
+  Peers.entries = ["mar12 1.0.0 A", "mar12 1.0.0 B"]
+  with_server(() => {
+    expect reaches_log_end(10s)
+    expect cells(downloaded_rows(), [1, 3]) == ["mar12 '1.0.0"]
   })
 }
 
