@@ -3,52 +3,24 @@
 import backoff
 import error
 import json { Json }
-import sql { Row }
 import system
 import tasks
 import server/db { Tx }
 import server/http { Accepted, Staff }
 import server/jobs
-import server/jobs_sql
+import server/jobs_sql { Queue }
 import server/row
 import server/verbs { Verbs }
 import ./batch { Batch }
 import ./ledger { Cursor, LogChange }
 import ./log_server { Changed, LogServer }
+import ./poll_queue { Batches, Poll, QueuedJob }
 
 pub type BatchSize = Int where 1 <= it <= 1000
 
 // `interval` is the wait after a poll that finds nothing new.
 pub data Poller { log: LogServer, batch_size: BatchSize, interval: Duration }
 
-// The ledger's cursor says where a job starts, and what the job holds is only for the status.
-// - `cursor` is a copy, which can be read while the ledger's is locked. It's never behind, since
-//   the transaction that moves that one also queues the next job.
-// - `reason` is why the job was put off, which is usually nothing.
-// - `is_caught_up` is whether the poll that queued it found nothing new, with no request to serve.
-data Poll {
-  due_at: Moment? = none,
-  cursor: Cursor? = none,
-  reason: Text = "",
-  is_caught_up: Bool = false,
-}
-
-Poll is Json { is_saved = true }
-
-// An older build's job is just the text of its reason.
-fn read_poll(saved: Str) -> Poll {
-  if saved.starts_with("\{") { json.decode_saved<Poll>(saved) } else { Poll { reason: saved } }
-}
-
-data Batches {}
-
-Batches is jobs_sql.Queue<Text> {
-  name = "batches"
-  Value = Poll
-  fn read(saved: jobs.SavedJson) -> Poll { read_poll(saved.text()) }
-}
-
-const owner: Str = "log"
 const longest_wait = 5m
 const longest_pause = 24h
 const small_batch = 20
@@ -58,7 +30,9 @@ data Fetched { job_id: Text, answer: Answer }
 
 // Runs until the server stops.
 pub fn Poller.run(self) {
-  db.transaction(tx => if Batches {}.count_for(edit tx, owner) == 0 { queue_next(edit tx, 0s) })
+  db.transaction(tx => if poll_queue.is_empty(edit tx) {
+    poll_queue.add_after(edit tx, 0s, Poll {})
+  })
 
   // The client only counts this process's requests, and any copy may take the next job or retry.
   // So the queue keeps those a request's gap apart too. After a crash, the retry comes when the
@@ -86,21 +60,6 @@ pub fn Poller.run(self) {
   )
 }
 
-// `due_at` is none once the job has started.
-data QueuedJob is Row {
-  id: Text?,
-  value: Text?,
-  tries: Int?,
-  last_error: Text?,
-  added_at: Moment?,
-  due_at: Moment?,
-}
-
-// There's only none until the first copy has started polling.
-fn queued_job(edit tx: Tx) -> QueuedJob? {
-  tx.one<QueuedJob>("select * from st_jobs where queue = 'batches' limit 1")
-}
-
 pub data Progress { cursor: Cursor, last_error: Text?, change: LogChange?, is_caught_up: Bool }
 
 pub fn Poller.progress(self, edit tx: Tx) -> Progress {
@@ -114,23 +73,23 @@ pub fn Poller.progress(self, edit tx: Tx) -> Progress {
   // It's never caught up while there's an error, or a request that the job has yet to serve.
   claim if succeeds and result.is_caught_up {
     result.last_error is none
-      and (last read_poll(_) returned poll and poll.is_caught_up)
-      and (last queued_job(_) returned found
+      and (last QueuedJob.poll(_) returned poll and poll.is_caught_up)
+      and (last poll_queue.queued_job(_) returned found
         and found is some(job)
         and job.id is some(id)
         and has_request(_, id) returned false)
   }
 
   change = ledger.latest_change(edit tx)
-  job = queued_job(edit tx) else return Progress {
+  job = poll_queue.queued_job(edit tx) else return Progress {
     cursor: ledger.cursor(edit tx),
     last_error: with_change(change, none),
     change,
     is_caught_up: false,
   }
 
-  poll = read_poll(row.required(job.value))
-  cursor = poll.cursor else ledger.cursor(edit tx)
+  poll = job.poll()
+  cursor = poll_queue.cursor_of(edit tx, poll)
   last_error = with_change(change, @holdup(edit tx, job, poll))
   is_caught_up =
     poll.is_caught_up and last_error is none and not has_request(edit tx, row.required(job.id))
@@ -150,37 +109,16 @@ fn describe_change(position: Int) -> LogLine { "the log has changed at position 
 fn Poller.holdup(self, edit tx: Tx, job: QueuedJob, poll: Poll) -> Text? {
   if job.last_error is some(failure) { return failure }
 
-  // For an older build's job that has started, this supposes that it waited a whole interval.
-  due_at =
-    poll.due_at else job.due_at else row.required(job.added_at) + max(@log.request_gap, @interval)
-
-  if database_time(edit tx) - due_at >= @stall_time() {
+  due_at = poll_queue.due_time_of(job, poll, idle_wait: max(@log.request_gap, @interval))
+  if poll_queue.now(edit tx) - due_at >= @stall_time() {
     return "stalled: the poll that was due at {due_at} hasn't been saved"
   }
 
-  if poll.reason.is_empty() { none } else { poll.reason }
+  if poll.is_paused() { poll.pause_notice } else { none }
 }
 
 // At one request a minute, the gaps between a poll's three requests take 2 minutes by themselves.
 fn Poller.stall_time(self) -> Duration { max(2m, @log.request_gap * 2 + 30s) }
-
-// The queue goes by the database's clock, which may differ from this machine's.
-fn database_time(edit tx: Tx) -> Moment { row.required(tx.one<Moment>("select clock_timestamp()")) }
-
-fn queue_next(edit tx: Tx, wait: Duration, reason: Str = "", is_caught_up: Bool = false) {
-  due_at = database_time(edit tx) + wait
-  queue(edit tx, due_at, ledger.cursor(edit tx), reason, is_caught_up)
-}
-
-fn queue(
-  edit tx: Tx,
-  due_at: Moment,
-  cursor: Cursor,
-  reason: Str = "",
-  is_caught_up: Bool = false,
-) {
-  Batches {}.add(edit tx, owner, Poll { due_at, cursor, reason, is_caught_up }, at: due_at)
-}
 
 fn Poller.fetch(self, earlier_tries: Int) -> Answer {
   // If there's a last entry, a batch only comes from a log that still has it.
@@ -254,7 +192,7 @@ fn Poller.wait_to_ask_again(self) {
   if tasks.sleep(@log.request_gap) is not :woke { fail error.other("the poll was cut short") }
 
   // Without the database the lease isn't renewed, so another copy could ask right after this one.
-  _ = db.snapshot(tx => database_time(edit tx))
+  _ = db.snapshot(tx => poll_queue.now(edit tx))
 }
 
 // Each retry asks for half as much, so that a page that's too large or too slow can't stop the
@@ -276,14 +214,14 @@ fn Poller.save(self, edit tx: Tx, job_id: Str, answer: Answer) {
   }
 
   // The chain of jobs neither ends nor forks, and leaves a gap between requests.
-  claim if succeeds { queue_next.calls.size == 1 }
-  claim before queue_next(_, wait, _, _) { wait >= @log.request_gap }
+  claim if succeeds { poll_queue.add_after.calls.size == 1 }
+  claim before poll_queue.add_after(_, wait, _) { wait >= @log.request_gap }
 
   // Unless the log asked for a pause, the next job only waits longer than that after an empty page
   // that no request came during. Then it waits the whole interval.
-  claim before queue_next(_, wait, reason, _) {
+  claim before poll_queue.add_after(_, wait, next) {
     if answer is :batch(fetched) {
-      reason.is_empty()
+      next.pause_notice.is_empty()
         and if was_requested_during(_, job_id) returned false {
           fetched.entries.is_empty() and wait == max(@log.request_gap, @interval)
         } else {
@@ -293,8 +231,8 @@ fn Poller.save(self, edit tx: Tx, job_id: Str, answer: Answer) {
   }
 
   // The audit is caught up exactly after an empty page at the cursor that no request came during.
-  claim before queue(_, _, _, _, is_caught_up) {
-    is_caught_up
+  claim before poll_queue.add_at(_, _, next) {
+    next.is_caught_up
       == (answer is :batch(fetched)
         and fetched.entries.is_empty()
         and ledger.examine_batch returned true
@@ -302,14 +240,16 @@ fn Poller.save(self, edit tx: Tx, job_id: Str, answer: Answer) {
   }
 
   match answer {
-    :pause(wait) =>
-      queue_next(edit tx, max(@log.request_gap, wait), "the log asked for a pause of {wait}")
+    :pause(wait) => {
+      next = Poll { pause_notice: "the log asked for a pause of {wait}" }
+      poll_queue.add_after(edit tx, max(@log.request_gap, wait), next)
+    }
     :batch(batch) => {
       // Only an empty page shows that the log has ended, since it may limit a page's size itself.
       is_at_end = ledger.examine_batch(edit tx, batch) and batch.entries.is_empty()
       is_caught_up = is_at_end and not was_requested_during(edit tx, job_id)
       wait = max(@log.request_gap, if is_caught_up { @interval } else { 0s })
-      queue_next(edit tx, wait, is_caught_up: is_caught_up)
+      poll_queue.add_after(edit tx, wait, Poll { is_caught_up })
     }
   }
 }
@@ -329,7 +269,7 @@ data Requested is Json { requested: Bool }
 fn Poller.request_poll(self, edit tx: Tx) {
   // A job that has begun is left to run, and told of the request.
   claim if succeeds {
-    last queued_job(_) returned found
+    last poll_queue.queued_job(_) returned found
       and if found is some(job) {
         if job.tries == some(0) {
           any Poller.bring_forward(_, _, waiting) returned _ { waiting == job }
@@ -341,7 +281,7 @@ fn Poller.request_poll(self, edit tx: Tx) {
       }
   }
 
-  job = queued_job(edit tx) else return
+  job = poll_queue.queued_job(edit tx) else return
   if row.required(job.tries) == 0 {
     @bring_forward(edit tx, job)
   } else {
@@ -354,38 +294,38 @@ fn Poller.request_poll(self, edit tx: Tx) {
 fn Poller.bring_forward(self, edit tx: Tx, job: QueuedJob) {
   // The chain of jobs neither ends nor forks.
   claim if succeeds {
-    queue.calls.size == jobs_sql.Queue.cancel.calls.size and queue.calls.size <= 1
+    poll_queue.add_at.calls.size == jobs_sql.Queue.cancel.calls.size
+      and poll_queue.add_at.calls.size <= 1
   }
 
   // A poll is never put off, a pause is never cut short, and the gap between requests is kept.
-  claim before queue(_, due_at, _, _, _) {
+  claim before poll_queue.add_at(_, due_at, _) {
     (job.due_at is some(was_due_at) and due_at < was_due_at)
       and (job.added_at is some(added_at) and due_at >= added_at + @log.request_gap)
-      and last read_poll(_) returned poll
-      and poll.reason.is_empty()
+      and last QueuedJob.poll(_) returned poll
+      and poll.pause_notice.is_empty()
   }
 
   // A job that says that the audit is caught up is replaced by one that doesn't, or gets a note.
-  claim before queue(_, _, _, _, is_caught_up) { not is_caught_up }
+  claim before poll_queue.add_at(_, _, next) { not next.is_caught_up }
   claim if succeeds {
-    last read_poll(_) returned poll
+    last QueuedJob.poll(_) returned poll
       and if poll.is_caught_up {
-        queue called or (job.id is some(id) and note_request_before(_, id) returned _)
+        poll_queue.add_at called or (job.id is some(id) and note_request_before(_, id) returned _)
       }
   }
 
-  poll = read_poll(row.required(job.value))
-  is_paused = not poll.reason.is_empty()
-  cursor = poll.cursor else ledger.cursor(edit tx)
+  poll = job.poll()
+  cursor = poll_queue.cursor_of(edit tx, poll)
 
   // `added_at` is when the job's transaction began. If that was an earlier request's, the last poll
   // may have ended after it.
   added_at = row.required(job.added_at)
   idle_since = max(added_at, cursor.polled_at else added_at)
-  soonest = max(database_time(edit tx), idle_since + @log.request_gap)
-  if not is_paused and job.due_at is some(due_at) and soonest < due_at {
-    Batches {}.cancel(edit tx, owner, row.required(job.id))
-    queue(edit tx, soonest, cursor)
+  soonest = max(poll_queue.now(edit tx), idle_since + @log.request_gap)
+  if not poll.is_paused() and job.due_at is some(due_at) and soonest < due_at {
+    poll_queue.cancel(edit tx, row.required(job.id))
+    poll_queue.add_at(edit tx, soonest, Poll { cursor })
   } else if poll.is_caught_up {
     note_request_before(edit tx, row.required(job.id))
   }
