@@ -13,6 +13,7 @@ import ./database
 import ./decisions
 import ./ledger
 import ./log_server { LogServer }
+import ./poll_requests
 import ./polling { Poller }
 import ./reports
 
@@ -23,8 +24,8 @@ claim never uses Db.write except [
   ledger.save_change,
   decisions.take_turn,
   decisions.save,
-  polling.note_request_before,
-  polling.note_request_during,
+  poll_requests.note_request_before,
+  poll_requests.note_request_during,
 ]
 
 claim never uses ledger.examine_batch except [polling.Poller.save]
@@ -32,7 +33,7 @@ claim never uses ledger.save_change except [polling.Poller.fetch]
 claim never uses decisions.save except [decisions.decide]
 
 // A job is only taken out of the queue to be brought forward.
-claim never uses jobs_sql.Queue.cancel except [polling.Poller.bring_forward]
+claim never uses jobs_sql.Queue.cancel except [poll_requests.bring_forward]
 
 // Every route but the health check needs a token, and only a reviewer's can change anything.
 claim before http.Router.adds(_, route, _) {
@@ -57,7 +58,7 @@ fn add_routes(edit router: http.Router<Text>, poller: Poller) {
   router.ignore_idempotency_keys()  // A repeat of a decision is refused by its `from`.
   reports.add_routes(edit router, poller)
   decisions.add_routes(edit router)
-  polling.add_routes(edit router, poller)
+  poll_requests.add_routes(edit router, poller.log)
   router.background(() => poller.run())
   router.health("/healthz", () => true)
 }

@@ -2,19 +2,17 @@
 // transaction that saves that batch also queues the next job. A reviewer can cut its wait short.
 import backoff
 import error
-import json { Json }
 import system
 import tasks
 import server/db { Tx }
-import server/http { Accepted, Staff }
 import server/jobs
 import server/jobs_sql { Queue }
 import server/row
-import server/verbs { Verbs }
 import ./batch { Batch }
 import ./ledger { Cursor, LogChange }
 import ./log_server { Changed, LogServer }
 import ./poll_queue { Batches, Poll, QueuedJob }
+import ./poll_requests
 
 pub type BatchSize = Int where 1 <= it <= 1000
 
@@ -77,7 +75,7 @@ pub fn Poller.progress(self, edit tx: Tx) -> Progress {
       and (last poll_queue.queued_job(_) returned found
         and found is some(job)
         and job.id is some(id)
-        and has_request(_, id) returned false)
+        and poll_requests.has_request_before_or_during(_, id) returned false)
   }
 
   change = ledger.latest_change(edit tx)
@@ -91,8 +89,9 @@ pub fn Poller.progress(self, edit tx: Tx) -> Progress {
   poll = job.poll()
   cursor = poll_queue.cursor_of(edit tx, poll)
   last_error = with_change(change, @holdup(edit tx, job, poll))
-  is_caught_up =
-    poll.is_caught_up and last_error is none and not has_request(edit tx, row.required(job.id))
+  is_caught_up = poll.is_caught_up
+    and last_error is none
+    and not poll_requests.has_request_before_or_during(edit tx, row.required(job.id))
   Progress { cursor, last_error, change, is_caught_up }
 }
 
@@ -222,7 +221,7 @@ fn Poller.save(self, edit tx: Tx, job_id: Str, answer: Answer) {
   claim before poll_queue.add_after(_, wait, next) {
     if answer is :batch(fetched) {
       next.pause_notice.is_empty()
-        and if was_requested_during(_, job_id) returned false {
+        and if poll_requests.has_request_during(_, job_id) returned false {
           fetched.entries.is_empty() and wait == max(@log.request_gap, @interval)
         } else {
           wait == @log.request_gap
@@ -236,7 +235,7 @@ fn Poller.save(self, edit tx: Tx, job_id: Str, answer: Answer) {
       == (answer is :batch(fetched)
         and fetched.entries.is_empty()
         and ledger.examine_batch returned true
-        and was_requested_during(_, job_id) returned false)
+        and poll_requests.has_request_during(_, job_id) returned false)
   }
 
   match answer {
@@ -247,114 +246,9 @@ fn Poller.save(self, edit tx: Tx, job_id: Str, answer: Answer) {
     :batch(batch) => {
       // Only an empty page shows that the log has ended, since it may limit a page's size itself.
       is_at_end = ledger.examine_batch(edit tx, batch) and batch.entries.is_empty()
-      is_caught_up = is_at_end and not was_requested_during(edit tx, job_id)
+      is_caught_up = is_at_end and not poll_requests.has_request_during(edit tx, job_id)
       wait = max(@log.request_gap, if is_caught_up { @interval } else { 0s })
       poll_queue.add_after(edit tx, wait, Poll { is_caught_up })
     }
   }
-}
-
-// ## A reviewer's request for a poll
-
-pub fn add_routes(edit router: http.Router<Text>, poller: Poller) {
-  router.change("POST /poll", (_: Staff<Text>, edit tx: Tx) => {
-    poller.request_poll(edit tx)
-    Accepted(Requested { requested: true })
-  })
-}
-
-data Requested is Json { requested: Bool }
-
-// Only the first of several requests has anything to write, so they don't keep conflicting.
-fn Poller.request_poll(self, edit tx: Tx) {
-  // A job that has begun is left to run, and told of the request.
-  claim if succeeds {
-    last poll_queue.queued_job(_) returned found
-      and if found is some(job) {
-        if job.tries == some(0) {
-          any Poller.bring_forward(_, _, waiting) returned _ { waiting == job }
-        } else {
-          Poller.bring_forward never called and any note_request_during(_, id) returned _ {
-            job.id is some(its_id) and id == its_id
-          }
-        }
-      }
-  }
-
-  job = poll_queue.queued_job(edit tx) else return
-  if row.required(job.tries) == 0 {
-    @bring_forward(edit tx, job)
-  } else {
-    note_request_during(edit tx, row.required(job.id))
-  }
-}
-
-// Replaces a job that's waiting out the interval with one that's due as soon as the log's limit
-// allows. Either way, the audit no longer shows as caught up.
-fn Poller.bring_forward(self, edit tx: Tx, job: QueuedJob) {
-  // The chain of jobs neither ends nor forks.
-  claim if succeeds {
-    poll_queue.add_at.calls.size == jobs_sql.Queue.cancel.calls.size
-      and poll_queue.add_at.calls.size <= 1
-  }
-
-  // A poll is never put off, a pause is never cut short, and the gap between requests is kept.
-  claim before poll_queue.add_at(_, due_at, _) {
-    (job.due_at is some(was_due_at) and due_at < was_due_at)
-      and (job.added_at is some(added_at) and due_at >= added_at + @log.request_gap)
-      and last QueuedJob.poll(_) returned poll
-      and poll.pause_notice.is_empty()
-  }
-
-  // A job that says that the audit is caught up is replaced by one that doesn't, or gets a note.
-  claim before poll_queue.add_at(_, _, next) { not next.is_caught_up }
-  claim if succeeds {
-    last QueuedJob.poll(_) returned poll
-      and if poll.is_caught_up {
-        poll_queue.add_at called or (job.id is some(id) and note_request_before(_, id) returned _)
-      }
-  }
-
-  poll = job.poll()
-  cursor = poll_queue.cursor_of(edit tx, poll)
-
-  // `added_at` is when the job's transaction began. If that was an earlier request's, the last poll
-  // may have ended after it.
-  added_at = row.required(job.added_at)
-  idle_since = max(added_at, cursor.polled_at else added_at)
-  soonest = max(poll_queue.now(edit tx), idle_since + @log.request_gap)
-  if not poll.is_paused() and job.due_at is some(due_at) and soonest < due_at {
-    poll_queue.cancel(edit tx, row.required(job.id))
-    poll_queue.add_at(edit tx, soonest, Poll { cursor })
-  } else if poll.is_caught_up {
-    note_request_before(edit tx, row.required(job.id))
-  }
-}
-
-// The job will serve the request itself, so this note is only for the status.
-fn note_request_before(edit tx: Tx, job_id: Str) {
-  tx.execute("""
-    update poll_request set waiting_job_id = {job_id} where waiting_job_id is distinct from {job_id}
-    """)
-}
-
-// A job that has begun may already have its answer, from before the request. Canceling it could
-// break the log's limit, and many requests could keep every poll from ending. So it's left to run,
-// and its save finds this. If the two transactions overlap, each writes what the other has read, so
-// one of them is run again.
-fn note_request_during(edit tx: Tx, job_id: Str) {
-  tx.execute("update poll_request set job_id = {job_id} where job_id is distinct from {job_id}")
-}
-
-fn was_requested_during(edit tx: Tx, job_id: Str) -> Bool {
-  row.required(tx.one<Bool>("select exists (select 1 from poll_request where job_id = {job_id})"))
-}
-
-// Returns whether a request left either kind of note for the job.
-fn has_request(edit tx: Tx, job_id: Str) -> Bool {
-  row.required(
-    tx.one<Bool>(
-      "select exists (select 1 from poll_request where {job_id} in (job_id, waiting_job_id))"
-    )
-  )
 }
