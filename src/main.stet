@@ -16,6 +16,7 @@ import ./log_server { LogServer }
 import ./poll_requests
 import ./polling { Poller }
 import ./reports
+import ./status
 
 // The audit's tables are written only a whole batch at a time, by the job that fetched it. All else
 // that's written is a change to the log, a reviewer's decisions, and their requests for a poll.
@@ -56,7 +57,8 @@ fn poller_from_settings() -> Poller {
 
 fn add_routes(edit router: http.Router<Text>, poller: Poller) {
   router.ignore_idempotency_keys()  // A repeat of a decision is refused by its `from`.
-  reports.add_routes(edit router, poller)
+  status.add_routes(edit router, poller)
+  reports.add_routes(edit router)
   decisions.add_routes(edit router)
   poll_requests.add_routes(edit router, poller.log)
   router.background(() => poller.run())

@@ -7,11 +7,10 @@ import tasks
 import server/db { Tx }
 import server/jobs
 import server/jobs_sql { Queue }
-import server/row
 import ./batch { Batch }
-import ./ledger { Cursor, LogChange }
+import ./ledger
 import ./log_server { Changed, LogServer }
-import ./poll_queue { Batches, Poll, QueuedJob }
+import ./poll_queue { Batches, Poll }
 import ./poll_requests
 
 pub type BatchSize = Int where 1 <= it <= 1000
@@ -58,67 +57,6 @@ pub fn Poller.run(self) {
   )
 }
 
-pub data Progress { cursor: Cursor, last_error: Text?, change: LogChange?, is_caught_up: Bool }
-
-pub fn Poller.progress(self, edit tx: Tx) -> Progress {
-  // A change that was saved is always shown, and is an error until it's mended.
-  claim if succeeds {
-    last ledger.latest_change(_) returned saved
-      and result.change == saved
-      and if saved is some(change) and not change.is_mended { result.last_error is not none }
-  }
-
-  // It's never caught up while there's an error, or a request that the job has yet to serve.
-  claim if succeeds and result.is_caught_up {
-    result.last_error is none
-      and (last QueuedJob.poll(_) returned poll and poll.is_caught_up)
-      and (last poll_queue.queued_job(_) returned found
-        and found is some(job)
-        and job.id is some(id)
-        and poll_requests.has_request_before_or_during(_, id) returned false)
-  }
-
-  change = ledger.latest_change(edit tx)
-  job = poll_queue.queued_job(edit tx) else return Progress {
-    cursor: ledger.cursor(edit tx),
-    last_error: with_change(change, none),
-    change,
-    is_caught_up: false,
-  }
-
-  poll = job.poll()
-  cursor = poll_queue.cursor_of(edit tx, poll)
-  last_error = with_change(change, @holdup(edit tx, job, poll))
-  is_caught_up = poll.is_caught_up
-    and last_error is none
-    and not poll_requests.has_request_before_or_during(edit tx, row.required(job.id))
-  Progress { cursor, last_error, change, is_caught_up }
-}
-
-// Until it's mended, a change to the log comes before whatever else is holding polling up.
-fn with_change(change: LogChange?, holdup: Text?) -> Text? {
-  if change is not some(found) or found.is_mended { return holdup }
-  changed = describe_change(found.position).text()
-  if holdup is some(later) and later != changed { "{changed}; {later}" } else { changed }
-}
-
-fn describe_change(position: Int) -> LogLine { "the log has changed at position {position}" }
-
-// Returns why the job is held up, if it is.
-fn Poller.holdup(self, edit tx: Tx, job: QueuedJob, poll: Poll) -> Text? {
-  if job.last_error is some(failure) { return failure }
-
-  due_at = poll_queue.due_time_of(job, poll, idle_wait: max(@log.request_gap, @interval))
-  if poll_queue.now(edit tx) - due_at >= @stall_time() {
-    return "stalled: the poll that was due at {due_at} hasn't been saved"
-  }
-
-  if poll.is_paused() { poll.pause_notice } else { none }
-}
-
-// At one request a minute, the gaps between a poll's three requests take 2 minutes by themselves.
-fn Poller.stall_time(self) -> Duration { max(2m, @log.request_gap * 2 + 30s) }
-
 fn Poller.fetch(self, earlier_tries: Int) -> Answer {
   // If there's a last entry, a batch only comes from a log that still has it.
   claim if succeeds and result is :batch(fetched) {
@@ -131,7 +69,10 @@ fn Poller.fetch(self, earlier_tries: Int) -> Answer {
   }
 
   // A change that's found goes to be saved, no other does, and it's only reported once it's saved.
-  claim after LogServer.fetch_after(_, _, _, _, _) failed Changed(_) { save_change called }
+  claim after LogServer.fetch_after(_, _, _, _, _) failed Changed(_) {
+    keep_trying_to_save_change called
+  }
+
   claim before ledger.save_change(_, position) {
     last ledger.last_entry(_, _) returned found
       and found is some(entry)
@@ -160,7 +101,7 @@ fn Poller.fetch(self, earlier_tries: Int) -> Answer {
   } catch failure {
     match failure {
       Changed(change) => {
-        save_change(change.position)
+        keep_trying_to_save_change(change.position)
         fail error.other(describe_change(change.position))
       }
       error.Error(e) => {
@@ -175,9 +116,11 @@ fn Poller.fetch(self, earlier_tries: Int) -> Answer {
   :batch(fetched)
 }
 
+pub fn describe_change(position: Int) -> LogLine { "the log has changed at position {position}" }
+
 // The log may be put back before it's asked again, so this keeps at it until the job's try is
 // ended.
-fn save_change(position: Int) {
+fn keep_trying_to_save_change(position: Int) {
   backoff.retry_any_failure(
     () => db.transaction(tx => ledger.save_change(edit tx, position)),
     max_attempts: system.no_limit,

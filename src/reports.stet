@@ -1,45 +1,19 @@
-// The routes that auditors read.
+// The two spreadsheets that auditors download.
 import csv
 import error
-import json { Json }
 import tasks
 import url
-import server/db { Tx }
+import server/db
 import server/http { SignedIn }
 import server/sheets
 import server/verbs { Verbs }
 import ./batch
 import ./decisions { Decision, Position, State }
 import ./ledger { Finding, FindingKind }
-import ./polling { Poller }
 
-pub fn add_routes(edit router: http.Router<Text>, poller: Poller) {
-  router.query("GET /status", (_: SignedIn<Text>, edit tx: Tx) => status_of(edit tx, poller))
+pub fn add_routes(edit router: http.Router<Text>) {
   router.stream("GET /findings.csv", download_findings)
   router.stream("GET /decisions.csv", download_decisions)
-}
-
-data Status {
-  next_position: Int,
-  polled_at: Moment?,
-  last_error: Text?,
-  changed_position: Int?,
-  changed_at: Moment?,
-  caught_up: Bool,
-}
-
-Status is Json { writes_null = true }
-
-fn status_of(edit tx: Tx, poller: Poller) -> Status {
-  progress = poller.progress(edit tx)
-  Status {
-    next_position: progress.cursor.next_position,
-    polled_at: progress.cursor.polled_at,
-    last_error: progress.last_error,
-    changed_position: progress.change?.position,
-    changed_at: progress.change?.found_at,
-    caught_up: progress.is_caught_up,
-  }
 }
 
 // ## The findings
