@@ -8,7 +8,19 @@ import ./sample_log
 
 with fake_net.Network = test_db.network(),
   Net = fake_net.FakeNet {},
-  test_db.TestDb = test_db.new(Migrations.steps)
+  test_db.TestDb = test_db.new(Migrations.steps),
+  db.Pool = db.new_pool(),
+  db.Db = test_db.of_scene()
+
+// The database is only served while this runs `f`. A `with` in here wouldn't reach `f`, so that
+// uses the file's own connection.
+fn with_database<R: Copy + Owned>(f: fn() -> R) -> R { test_db.connect(_ => f()) }
+
+test "these tests' transactions are serializable, as the server's are" {
+  expect with_database(
+    () => db.transaction(tx => tx.one<Text>("select current_setting('transaction_isolation')"))
+  ) == some("serializable")
+}
 
 fn batch_of(log: [Text], start: Int, limit: Int) -> Batch {
   batch.parse(start, sample_log.page(log, start, limit))
@@ -35,7 +47,7 @@ fn audit(log: [Text], batch_size: Int) -> List<Text> {
 fn examine_log(log: [Text], batch_size: Int) -> List<Finding> {
   require batch_size > 0
 
-  test_db.connect(connection => with db.Pool = db.new_pool(), db.Db = connection {
+  with_database(() => {
     for start in 0..log.size by batch_size {
       batch = batch_of(log, start, batch_size)
       expect db.transaction(tx => examine_batch(edit tx, batch))
@@ -49,6 +61,8 @@ fn examine_log(log: [Text], batch_size: Int) -> List<Finding> {
 fn check_audit(log: List<Text>, expected: List<Text>) {
   expect audit(log, each(1, 100)) == expected
 }
+
+// ## What's flagged
 
 test "a regression names the highest version that stands" {
   check_audit(
@@ -156,9 +170,11 @@ test "an unreadable entry is reported, and the audit goes on" {
   )
 }
 
+// ## Saving a batch
+
 test "a batch that doesn't start at the cursor changes nothing" {
   log: List<Text> = ["a 1 x", "a 1 y", "a 1 z", "a 1 w"]
-  test_db.connect(connection => with db.Pool = db.new_pool(), db.Db = connection {
+  with_database(() => {
     expect db.transaction(tx => examine_batch(edit tx, batch_of(log, 0, 2)))
     for start in [0, 1, 3] {
       expect not db.transaction(tx => examine_batch(edit tx, batch_of(log, start, 2)))
@@ -170,7 +186,7 @@ test "a batch that doesn't start at the cursor changes nothing" {
 
 test "the last entry is kept by an empty batch, and ignored once an older build has passed it" {
   log: List<Text> = ["a 1 x", copy each("a 1.0+b y", "a 01")]
-  test_db.connect(connection => with db.Pool = db.new_pool(), db.Db = connection {
+  with_database(() => {
     for start in [0, 2] {
       expect db.transaction(tx => examine_batch(edit tx, batch_of(log, start, 2)))
       expect db.snapshot(tx => last_entry(edit tx, cursor(edit tx)))
@@ -184,7 +200,7 @@ test "the last entry is kept by an empty batch, and ignored once an older build 
 
 test "when several copies save a batch at once, one of them does" {
   log: List<Text> = ["a 1 x", "a 1 y", "a 1 z"]
-  test_db.connect(connection => with db.Pool = db.new_pool(), db.Db = connection {
+  with_database(() => {
     saved = simulate(only: [], () => {
       tasks.map_index(3, _ => db.transaction(tx => examine_batch(edit tx, batch_of(log, 0, 3))))
     })
@@ -194,8 +210,10 @@ test "when several copies save a batch at once, one of them does" {
   })
 }
 
+// ## What the database refuses
+
 test "the database refuses a finding without its cursor, and a cursor that goes back" {
-  test_db.connect(connection => with db.Pool = db.new_pool(), db.Db = connection {
+  with_database(() => {
     early = Entry { position: 0, content: :unreadable("") }
     expect db.transaction(tx => examine_entry(edit tx, early)) fails error.Error { status: 500, .. }
     db.transaction(tx => move_cursor(edit tx, 0, 2))
@@ -205,7 +223,7 @@ test "the database refuses a finding without its cursor, and a cursor that goes 
 }
 
 test "the database refuses a conflict that doesn't name both entries" {
-  test_db.connect(connection => with db.Pool = db.new_pool(), db.Db = connection {
+  with_database(() => {
     db.transaction(tx => move_cursor(edit tx, 0, 2))
     one_sided = Finding { position: 1, kind: :regression, package: "a", version: "1", digest: "x" }
     expect db.transaction(tx => save_finding(edit tx, one_sided)) fails error.Error {
@@ -218,7 +236,7 @@ test "the database refuses a conflict that doesn't name both entries" {
 }
 
 test "the database refuses to repeat, change or withdraw a finding" {
-  test_db.connect(connection => with db.Pool = db.new_pool(), db.Db = connection {
+  with_database(() => {
     expect db.transaction(tx => examine_batch(edit tx, batch_of(["a 1 x", "a 1 y"], 0, 2)))
     expect db.transaction(tx => save_finding(edit tx, Finding {
       position: 1,
@@ -234,6 +252,14 @@ test "the database refuses to repeat, change or withdraw a finding" {
     }
 
     expect saved_findings() == ["1 changed_digest 0"]
+  })
+}
+
+test "the database refuses to clear a change to the log" {
+  with_database(() => {
+    db.transaction(tx => save_change(edit tx, 7))
+    expect db.transaction(tx => tx.execute("delete from {LogChange.rows()}")) fails
+    expect db.snapshot(tx => latest_change(edit tx))?.position == some(7)
   })
 }
 
@@ -372,12 +398,4 @@ test "the backports agree with a plain model" (steps: [LineStep; 24]) {
   }
 
   expect backports(log) == expected
-}
-
-test "the database refuses to clear a change to the log" {
-  test_db.connect(connection => with db.Pool = db.new_pool(), db.Db = connection {
-    db.transaction(tx => save_change(edit tx, 7))
-    expect db.transaction(tx => tx.execute("delete from {LogChange.rows()}")) fails
-    expect db.snapshot(tx => latest_change(edit tx))?.position == some(7)
-  })
 }
