@@ -8,13 +8,16 @@ with fake_net, Http = client.new_pool(quiet: true)
 
 const page: Str = `{"entries":[{"position":4,"kind":"yank","package":"a","version":"1"}]}`
 
-// `ends` has where each fetch's batch ended, or none if it failed.
-data Run { ends: List<Int?>, requests: List<Text>, times_ms: List<Int> }
+// `result` is what the code under test returned, and `is_script_done` is whether the log had taken
+// every step of its replies by then.
+data Run<T> { result: T, requests: List<Text>, times_ms: List<Int>, is_script_done: Bool }
 
-fn end_of(batch: Batch) -> Int { batch.start + batch.entries.size }
-
-// Fetches from position 4 once for each of `replies`, with no pause of its own.
-fn fetch_each(replies: [List<Step>], limit: RequestsPerMinute = 600) -> Run {
+// Calls `f` with a log that sends `replies`, all of which have to be asked for.
+fn with_replies<T: Owned>(
+  replies: [List<Step>],
+  limit: RequestsPerMinute = 600,
+  f: fn(LogServer) -> T fails Changed,
+) -> Run<T> {
   log = LogServer.new(web.site("http://log:80/v1"), limit)
   var requests = List<Text>(), times_ms = List<Int>()
   outcome = with_peers(
@@ -26,11 +29,30 @@ fn fetch_each(replies: [List<Step>], limit: RequestsPerMinute = 600) -> Run {
       times_ms.push(event.at_ms)
       copy replies[requests.size - 1]
     },
-    () => replies.map(_ => some(end_of(log.fetch(4, 50))) catch _ { none }),
+    () => f(log),
   )
 
-  expect outcome.unfinished_steps.is_empty()
-  Run { ends: outcome.result else panic("the fetches ended"), requests, times_ms }
+  expect requests.size == replies.size
+  is_script_done = outcome.unfinished_steps.is_empty()
+  Run {
+    result: take outcome.result else panic("the fetches ended"),
+    requests,
+    times_ms,
+    is_script_done,
+  }
+}
+
+fn end_of(batch: Batch) -> Int { batch.start + batch.entries.size }
+
+// Fetches from position 4 once for each of `replies`, with no pause of its own. The result has
+// where each fetch's batch ended, or none if it failed.
+fn fetch_each(replies: [List<Step>], limit: RequestsPerMinute = 600) -> Run<List<Int?>> {
+  run = with_replies(replies, limit, log => {
+    replies.map(_ => some(end_of(log.fetch(4, 50))) catch _ { none })
+  })
+
+  expect run.is_script_done
+  run
 }
 
 fn good_reply() -> List<Step> { response_steps(5, 200, page) }
@@ -39,13 +61,13 @@ fn send_and_close(text: Str) -> List<Step> { [send(5, text), Step { after_ms: 5,
 
 test "a page is asked for by its start and limit" {
   run = fetch_each([good_reply()])
-  expect run.ends == [some(5)]
+  expect run.result == [some(5)]
   expect run.requests[0].starts_with("GET /v1/entries?start=4&limit=50 ")
 }
 
 test "an error is a failure, even if its body is a page" {
   run = fetch_each([response_steps(5, each(302, 404, 429, 500, 503), page), good_reply()])
-  expect run.ends == [none, some(5)]
+  expect run.result == [none, some(5)]
 }
 
 test "a reply that breaks off is a failure" {
@@ -60,7 +82,7 @@ test "a reply that breaks off is a failure" {
     [send(5, "{ok}content-length: {page.size}\r\n\r\n")],  // Then it stalls.
   ]
 
-  expect fetch_each([broken[each(0..broken.size)], good_reply()]).ends == [none, some(5)]
+  expect fetch_each([broken[each(0..broken.size)], good_reply()]).result == [none, some(5)]
 }
 
 test "a reply may have 16 MiB, but no more" {
@@ -77,56 +99,42 @@ test "a reply may have 16 MiB, but no more" {
     }
   })
 
-  expect fetch_each(replies).ends == [none, some(5)]
+  expect fetch_each(replies).result == [none, some(5)]
 }
 
 test "a page from elsewhere in the log is a failure" {
-  expect fetch_each([response_steps(5, 200, page.replace("4", each("3", "5")))]).ends == [none]
+  expect fetch_each([response_steps(5, 200, page.replace("4", each("3", "5")))]).result == [none]
 }
 
-// Calls `f` with a log that sends `replies`, all of which have to be asked for.
-fn with_replies<T: Owned>(replies: [List<Step>], f: fn(LogServer) -> T fails Changed) -> T {
-  log = LogServer.new(web.site("http://log:80/v1"), 600)
-  var asked = 0
-  outcome = with_peers(
-    1h,
-    [test_peers.Server { port: 80 }],
-    [],
-    (_, received) => {
-      _ = test_peers.read_http_message(edit received) else return []
-      asked += 1
-      copy replies[asked - 1]
+type Outcome = ends_at(Int) | changed_at(Int) | refused(Text)
+
+// Fetches what follows the entry in `page`.
+fn fetch_after_page(replies: [List<Step>]) -> Outcome {
+  last = batch.parse(4, page).entries[0]
+  run = with_replies(
+    replies,
+    log => Outcome.ends_at(end_of(log.fetch_after(last, 50, 50, () => {}))) catch e {
+      match e {
+        Changed(change) => Outcome.changed_at(change.position)
+        error.Error(other) => Outcome.refused("{other}")
+      }
     },
-    () => f(log),
   )
 
-  expect asked == replies.size
-  take outcome.result else panic("the fetch ended")
-}
-
-// Fetches what follows the entry in `page`. Returns where the batch ended, or why it failed.
-fn fetch_after_page(replies: [List<Step>]) -> Text {
-  last = batch.parse(4, page).entries[0]
-  with_replies(replies, log => "ends at {end_of(log.fetch_after(last, 50, 50, () => {}))}" catch e {
-    match e {
-      Changed(change) => "the log has changed at position {change.position}"
-      error.Error(other) => "{other}"
-    }
-  })
+  run.result
 }
 
 test "a page that skips the last entry shows a change, and one that's otherwise bad doesn't" {
-  position = each(3, 5)
-  expect fetch_after_page([response_steps(5, 200, page.replace("4", "{position}"))]).contains(
-    if position == 5 { "the log has changed at position 4" } else { "position 3 in place of 4" }
-  )
+  expect fetch_after_page([response_steps(5, 200, page.replace("4", "5"))]) == :changed_at(4)
+  expect fetch_after_page([response_steps(5, 200, page.replace("4", "3"))]) is :refused(why)
+    and why.contains("position 3 in place of 4")
 }
 
 test "a page that breaks off confirms nothing, though it has the last entry" {
   sent = page.replace("]}", `,{"position":5`)
   header = each("content-length: {sent.size + 3}", "connection: close")
-  expect not fetch_after_page([send_and_close("HTTP/1.1 200 OK\r\n{header}\r\n\r\n{sent}")])
-    .starts_with("ends at")
+  expect fetch_after_page([send_and_close("HTTP/1.1 200 OK\r\n{header}\r\n\r\n{sent}")])
+    is :refused(_)
 }
 
 test "the last entry is confirmed even if the log only sends it in a page that's too large" {
@@ -137,17 +145,16 @@ test "the last entry is confirmed even if the log only sends it in a page that's
   both = `{"entries":[` + last + "," + next + "]}"
   if each(true, false) {
     replies = [both, `{"entries":[` + next + "]}", both].map(body => response_steps(5, 200, body))
-    expect fetch_after_page(replies) == "ends at 6"
+    expect fetch_after_page(replies) == :ends_at(6)
   } else {
-    expect fetch_after_page([response_steps(5, 200, both.replace(`"1"`, `"2"`))])
-      .contains("the log has changed at position 4")
+    expect fetch_after_page([response_steps(5, 200, both.replace(`"1"`, `"2"`))]) == :changed_at(4)
   }
 }
 
 test "a page of new entries that's too large is refused, and the error says so" {
   set_time_limit(120s)
   oversize = response_steps(5, 200, page.replace("4", "5") + " ".repeat(16 << 20))
-  expect fetch_after_page([good_reply(), oversize]).contains("too large")
+  expect fetch_after_page([good_reply(), oversize]) is :refused(why) and why.contains("too large")
 }
 
 test "no minute has more requests than the limit, counting those that fail" {
@@ -163,13 +170,13 @@ test "a request that's dropped on a reused connection isn't sent again at once" 
   dropped = [Step { after_ms: 5, action: each(:close, :reset) }]
   run = fetch_each([keeps_open, dropped, good_reply(), good_reply()], limit: 6)
   for i in 1..run.times_ms.size { expect run.times_ms[i] - run.times_ms[i - 1] >= 10_000 }
-  expect run.ends == [some(5), none, some(5), some(5)]
+  expect run.result == [some(5), none, some(5), some(5)]
 }
 
 test "the log's Retry-After holds up the next request" {
   busy = "HTTP/1.1 429 Too Many Requests\r\nretry-after: 20\r\ncontent-length: 0\r\n\r\n"
   run = fetch_each([send_and_close(busy), good_reply()])
-  expect run.ends == [none, some(5)] and run.times_ms[1] - run.times_ms[0] >= 20_000
+  expect run.result == [none, some(5)] and run.times_ms[1] - run.times_ms[0] >= 20_000
 }
 
 test "an error's Retry-After is passed on, however its body ends and whichever request it answers" {
@@ -195,7 +202,7 @@ test "an error's Retry-After is passed on, however its body ends and whichever r
   var replies = copy pages[..if is_first { 0 } else { each(0..3) }]
   replies.push(errors[each(0..errors.size)])
   last = batch.parse(4, page).entries[0]
-  wait = with_replies(replies, log => {
+  run = with_replies(replies, log => {
     {
       _ = if is_first {
         log.fetch(0, 50)
@@ -209,5 +216,5 @@ test "an error's Retry-After is passed on, however its body ends and whichever r
     }
   })
 
-  expect wait == 1h
+  expect run.result == 1h
 }
