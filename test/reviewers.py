@@ -4,88 +4,19 @@
 They race for the same findings, send the largest requests allowed, and lose a copy part way.
 """
 import concurrent.futures
-import csv
 import http.client
-import http.server
-import io
-import json
-import os
-import subprocess
 import threading
-import time
-import urllib.error
-import urllib.parse
-import urllib.request
 
-PORT = int(os.environ["PORT"])
-TOKENS = {name: os.urandom(16).hex() for name in ("auditor", "ann", "bob")}
+from harness import Copy, FakeLog, reviewers
+
+SETTINGS = {"REVIEWERS": reviewers("ann", "bob"), "POLL_INTERVAL": "1s"}
 STATES = ["open", "benign", "confirmed"]
-
-# Each entry is unreadable, so there's a finding at every position.
-log = [{"position": position} for position in range(2000)]
-
-
-class LogServer(http.server.BaseHTTPRequestHandler):
-    def do_GET(self):
-        query = urllib.parse.parse_qs(urllib.parse.urlsplit(self.path).query)
-        start, limit = int(query["start"][0]), int(query["limit"][0])
-        self.send_response(200)
-        self.end_headers()
-        self.wfile.write(json.dumps({"entries": log[start : start + limit]}).encode())
-
-    def log_message(self, *_):
-        pass
-
-
-def start_copy(copy):
-    settings = {
-        "PORT": str(PORT + copy),
-        "AUDITOR_TOKEN": TOKENS["auditor"],
-        "REVIEWERS": f"ann:{TOKENS['ann']},bob:{TOKENS['bob']}",
-        "LOG_URL": f"http://127.0.0.1:{PORT + 2}",
-        "LOG_REQUESTS_PER_MINUTE": "600",
-        "POLL_INTERVAL": "1s",
-    }
-    return subprocess.Popen([os.environ["PROGRAM"]], env={**os.environ, **settings})
-
-
-def call(copy, name, path, body=None):
-    """Returns the status and the text of the reply."""
-    request = urllib.request.Request(
-        f"http://127.0.0.1:{PORT + copy}{path}",
-        data=body and json.dumps(body).encode(),
-        headers={"Authorization": f"Bearer {TOKENS[name]}"},
-    )
-    try:
-        with urllib.request.urlopen(request, timeout=60) as reply:
-            return reply.status, reply.read().decode("utf-8-sig")
-    except urllib.error.HTTPError as refusal:
-        return refusal.code, refusal.read().decode()
 
 
 def decide(copy, positions, before, after, note):
-    """ann uses one copy, and bob the other."""
+    """ann uses copy 0, and bob copy 1."""
     body = {"positions": list(positions), "from": before, "to": after, "note": note}
-    return call(copy, ["ann", "bob"][copy], "/decisions", body)
-
-
-def download(path):
-    status, text = call(0, "auditor", path)
-    assert status == 200, text
-    return list(csv.DictReader(io.StringIO(text)))
-
-
-def wait_to_catch_up(copy):
-    deadline = time.monotonic() + 120
-    while time.monotonic() < deadline:
-        try:
-            if json.loads(call(copy, "auditor", "/status")[1])["next_position"] == len(log):
-                return
-        except urllib.error.URLError as error:
-            if not isinstance(error.reason, ConnectionRefusedError):
-                raise
-        time.sleep(0.1)
-    raise AssertionError("the audit didn't catch up")
+    return [first, second][copy].call(["ann", "bob"][copy], "POST", "/decisions", body)
 
 
 def race_in_pairs():
@@ -95,20 +26,20 @@ def race_in_pairs():
         assert sorted(status for status, _ in replies) == [200, 409], replies
         winner = 0 if replies[0][0] == 200 else 1
         assert f"position {at + 5} " in replies[1 - winner][1], replies
-        confirmed = download(f"/findings.csv?state=confirmed&start={at}")
+        confirmed = first.download(f"/findings.csv?state=confirmed&start={at}")
         assert [int(row["position"]) for row in confirmed] == wanted[winner], confirmed
 
-    assert len(download("/decisions.csv")) == 40
+    assert len(first.download("/decisions.csv")) == 40
 
 
 def decide_apart_while_the_log_grows():
-    log.extend({"position": position} for position in range(2000, 4000))
+    log.entries.extend({"position": position} for position in range(2000, 4000))
     statuses = list(
         pool.map(lambda at: decide(at % 2, [at], "open", "benign", "apart")[0], range(200, 1000))
     )
     assert set(statuses) == {200}, [status for status in statuses if status != 200]
-    assert len(download("/findings.csv?state=benign")) == 800
-    wait_to_catch_up(0)
+    assert len(first.download("/findings.csv?state=benign")) == 800
+    first.wait_for_end_of(log, 120)
 
 
 def keep_moving(copy, accepted, stop):
@@ -134,8 +65,8 @@ def race_with_the_largest_requests():
     try:
         while len(accepted) < 16 and not movers[0].done():
             if len(accepted) >= 8:
-                copies[1].kill()
-            rows = download("/findings.csv?start=1000")[:1000]
+                second.kill()
+            rows = first.download("/findings.csv?start=1000")[:1000]
             assert len({(row["state"], row["note"]) for row in rows}) == 1, "half of a request"
     finally:
         stop.set()
@@ -143,7 +74,7 @@ def race_with_the_largest_requests():
         mover.result()
 
     histories = {}
-    for row in download("/decisions.csv"):
+    for row in first.download("/decisions.csv"):
         histories.setdefault(int(row.pop("position")), []).append(row)
     history = histories[1000]
     assert all(histories[position] == history for position in range(1000, 2000))
@@ -154,17 +85,15 @@ def race_with_the_largest_requests():
     assert set(accepted) <= set(saved) and len(saved) <= len(accepted) + 1
 
 
-server = http.server.ThreadingHTTPServer(("127.0.0.1", PORT + 2), LogServer)
-threading.Thread(target=server.serve_forever, daemon=True).start()
+# Each entry is unreadable, so there's a finding at every position.
+log = FakeLog([{"position": position} for position in range(2000)])
+log.serve()
 pool = concurrent.futures.ThreadPoolExecutor(32)
-copies = [start_copy(0), start_copy(1)]
-try:
-    wait_to_catch_up(0)
-    wait_to_catch_up(1)
+with Copy(0, **SETTINGS) as first, Copy(1, **SETTINGS) as second:
+    first.start()
+    second.start()
+    first.wait_for_end_of(log, 120)
+    second.wait_for_end_of(log, 120)
     race_in_pairs()
     decide_apart_while_the_log_grows()
     race_with_the_largest_requests()
-finally:
-    for copy in copies:
-        copy.kill()
-        copy.wait()
